@@ -1,0 +1,17 @@
+# Notes
+
+## Open questions about the spec
+The spec is a brief, and the older module had to be written here, so these were decided without the owner. Each one is written twice, in Python and in Stet, and a change has to be made in both.
+
+- **How much is a pick worth, and how do scores age?** A pick adds 100. Aging halves every score, rounding down, and happens when the history says so, not by the clock.
+- **What does "alphabetically" mean for capitals and accents?** Ties go by the normalized name, so "éclair" comes before "Fig". After that they go by the name as written, and then by the id, both in code point order.
+- **Does a prefix match a later word of a name?** No, only the start of a name or an alias. "rep" finds "Annual Report" only if it has an alias such as "Report".
+- **Is an entry suggested before anyone has picked it?** Yes, with a score of 0.
+
+## Rules that must always hold
+1. Suggestions come highest score first, and equal scores come in alphabetical order.
+2. No entry is left out while a worse one is shown, or while there's room for it. So hiding an entry brings up the next best at once.
+3. An entry appears only once, however many of its aliases match.
+4. I only see entries that match what I typed, with their current name and score, and never a hidden or deleted one.
+5. Text is normalized exactly as the older module does it.
+6. If the two disagree on a prefix, I'm shown it with both sides' scores, and the run doesn't pass.
