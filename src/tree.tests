@@ -1,0 +1,30 @@
+import ./ranking { Label, Score }
+
+fn entry(name: Str, score: Score) -> Suggestion {
+  Suggestion { score, label: Frozen.of(Label { id: name, name, key: name }) }
+}
+
+// Files each entry under its own name, in a tree that keeps the best two.
+fn tree_of(entries: [(Str, Int)]) -> Node {
+  var root = Node.new(2)
+  for (name, score) in entries { root.insert(name, entry(name, score)) }
+  root
+}
+
+fn Node.names_under(self, prefix: Str) -> Text {
+  @best_under(prefix).map(item => item.label.name).join(" ")
+}
+
+test "each branch has its own best few" {
+  root = tree_of([("car", 1), ("cart", 3), ("cat", 2), ("dog", 4)])
+  expect root.names_under("") == "dog cart"
+  expect root.names_under("ca") == "cart cat"
+  expect root.names_under("car") == "cart car"
+  expect root.names_under("carts") == "" and root.names_under("x") == ""
+}
+
+test "an item under two keys takes one place" {
+  var root = tree_of([("car", 5), ("cat", 2)])
+  root.insert("cab", entry("car", 5))
+  expect root.names_under("ca") == "car cat" and root.names_under("cab") == "car"
+}
