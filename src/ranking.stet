@@ -64,3 +64,44 @@ pub fn Shortlist.offer(edit self, candidate: Suggestion) {
   @items.insert(place, candidate)
   @items.truncate(@limit)
 }
+
+// Whatever `other` had to leave out wouldn't have earned a place here either.
+pub fn Shortlist.merge(edit self, other: Shortlist) {
+  proved require other.limit == @limit
+  claim @limit == old @limit
+  claim every item: Suggestion {
+    if (old self).covers(item) or other.covers(item) { @covers(item) }
+  }
+  claim every item in @items { other.items.has(item) or (old @items).has(item) }
+
+  for at, candidate in other.items {
+    invariant @limit == old @limit
+    invariant every item: Suggestion { if (old self).covers(item) { @covers(item) } }
+    invariant every item in other.items[..at] { @covers(item) }
+    invariant every item in @items { other.items.has(item) or (old @items).has(item) }
+    @offer(candidate)
+  }
+
+  prove every item: Suggestion { if other.covers(item) { @covers(item) } } by {
+    covering_is_transitive(self, other, item)
+  }
+}
+
+proof fn covering_is_transitive(whole: Shortlist, some_of: Shortlist, item: Suggestion) {
+  require whole.limit == some_of.limit, some_of.covers(item)
+  require every listed in some_of.items { whole.covers(listed) }
+  claim whole.covers(item)
+
+  if not some_of.items.has(item) { keeps_pace(whole, some_of, whole.limit - 1) }
+}
+
+// At each place, a shortlist that covers another has an item that's at least as good.
+proof fn keeps_pace(whole: Shortlist, some_of: Shortlist, place: Int) {
+  require whole.limit == some_of.limit, 0 <= place < some_of.items.size
+  require every listed in some_of.items { whole.covers(listed) }
+  claim place < whole.items.size and not some_of.items[place].outranks(whole.items[place])
+  decreases place
+
+  if place > 0 { keeps_pace(whole, some_of, place - 1) }
+  prove whole.covers(some_of.items[place])
+}

@@ -80,6 +80,69 @@ pub fn Node.insert(edit self, key: [u8], item: Suggestion) {
   @best.offer(item)
 }
 
+pub fn Node.remove(edit self, key: [u8], item: Suggestion) {
+  claim @best.limit == old @best.limit
+  claim @filed(key) == (old self).filed(key).filter(other => other != item)
+  claim every other: AnyKey {
+    other.bytes == key or @filed(other.bytes) == (old self).filed(other.bytes)
+  }
+
+  spec before = self
+  if key.is_empty() {
+    @here.retain(other => other != item)
+  } else {
+    edit child = @children.get(key[0]) else return
+    child.remove(key[1..], item)
+    if child.best.items.is_empty() {
+      proof nothing_is_filed(child)
+      _ = @children.swap_remove(key[0])
+    }
+  }
+
+  proof other_keys_are_kept(before, @here, @children, key)
+  prove filed_in(@here, @children, key) == before.filed(key).filter(other => other != item)
+  if @best.items.has(item) { @best = best_of(@here, @children, @best.limit) }
+}
+
+// Works out a node's shortlist afresh. It only needs the children's shortlists, not their subtrees.
+fn best_of(here: [Suggestion], children: Map<u8, Node>, limit: Limit) -> Shortlist {
+  proved require every _, child in children { child.best.limit == limit }
+  claim result.limit == limit
+  claim every item in result.items {
+    any key: AnyKey { filed_in(here, children, key.bytes).has(item) }
+  }
+
+  claim every key: AnyKey {
+    every item in filed_in(here, children, key.bytes) { result.covers(item) }
+  }
+
+  var best = Shortlist.new(limit)
+  for at, item in here {
+    invariant best.limit == limit
+    invariant every listed in best.items { here.has(listed) }
+    invariant every offered in here[..at] { best.covers(offered) }
+
+    best.offer(item)
+  }
+
+  for _, child in children {
+    invariant best.limit == limit
+    invariant every listed in best.items { is_candidate(here, children, listed) }
+    invariant every offered in here { best.covers(offered) }
+    invariant every byte, merged in children {
+      _rest.has(byte) or every item: Suggestion {
+        if merged.best.covers(item) { best.covers(item) }
+      }
+    }
+
+    best.merge(child.best)
+  }
+
+  proof candidates_are_filed(here, children, best.items)
+  proof covers_all_below(here, children, best)
+  best
+}
+
 pub fn Node.best_under(self, prefix: [u8]) -> [Suggestion] {
   claim @is_best_under(prefix, result)
 

@@ -28,3 +28,23 @@ test "an item under two keys takes one place" {
   root.insert("cab", entry("car", 5))
   expect root.names_under("ca") == "car cat" and root.names_under("cab") == "car"
 }
+
+test "a removal brings up the next best, even from another branch" {
+  var root = tree_of([("car", 1), ("cart", 3), ("cat", 2), ("dog", 4)])
+  root.remove("dog", entry("dog", 4))
+  expect root.names_under("") == "cart cat"
+
+  root.remove("cart", entry("cart", 3))
+  expect root.names_under("") == "cat car" and root.names_under("car") == "car"
+}
+
+test "an item stays listed until its last key is removed" {
+  var root = tree_of([("car", 5)])
+  root.insert("cab", entry("car", 5))
+  root.remove("car", entry("car", 5))
+  expect root.names_under("ca") == "car" and root.names_under("car") == ""
+
+  root.remove("cab", entry("car", 5))
+  expect root.names_under("") == ""
+  expect root.children.is_empty()  // Empty branches are pruned, so renames don't leak memory.
+}

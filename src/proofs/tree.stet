@@ -58,3 +58,53 @@ proof fn childs_answer_is_best(node: Node, prefix: [u8], answer: [Suggestion]) {
     prove node.filed(key.bytes) == child.filed(rest.bytes)
   }
 }
+
+proof fn nothing_is_filed(node: Node) {
+  require node.best.items.size == 0
+  claim every key: AnyKey { node.filed(key.bytes).size == 0 } by {
+    if node.filed(key.bytes).size > 0 { prove node.best.covers(node.filed(key.bytes)[0]) }
+  }
+}
+
+spec fn is_candidate(here: [Suggestion], children: Map<u8, Node>, item: Suggestion) -> Bool {
+  here.has(item) or any _, child in children { child.best.items.has(item) }
+}
+
+proof fn candidates_are_filed(here: [Suggestion], children: Map<u8, Node>, items: [Suggestion]) {
+  require every item in items { is_candidate(here, children, item) }
+  claim every item in items {
+    any key: AnyKey { filed_in(here, children, key.bytes).has(item) }
+  }
+
+  prove filed_in(here, children, AnyKey { bytes: [] }.bytes) == here
+  prove every byte, child in children {
+    every rest: AnyKey {
+      every item in child.filed(rest.bytes) {
+        any key: AnyKey { filed_in(here, children, key.bytes).has(item) }
+      }
+    }
+  } by {
+    key = AnyKey { bytes: [byte] + rest.bytes }
+    prove key.bytes[1..] == rest.bytes
+    prove filed_in(here, children, key.bytes) == child.filed(rest.bytes)
+  }
+}
+
+proof fn covers_all_below(here: [Suggestion], children: Map<u8, Node>, best: Shortlist) {
+  require every item in here { best.covers(item) }
+  require every _, child in children {
+    every item: Suggestion {
+      if child.best.covers(item) { best.covers(item) }
+    }
+  }
+
+  claim every key: AnyKey {
+    every item in filed_in(here, children, key.bytes) { best.covers(item) }
+  } by {
+    if key.bytes.size > 0 and children.get(key.bytes[0]) is some(child) {
+      rest = AnyKey { bytes: key.bytes[1..] }
+      prove filed_in(here, children, key.bytes) == child.filed(rest.bytes)
+      prove child.best.covers(item)
+    }
+  }
+}
