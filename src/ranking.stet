@@ -22,6 +22,8 @@ pub fn Suggestion.outranks(self, other: Suggestion) -> Bool {
   @label.id < other.label.id
 }
 
+pub fn Suggestion.aged(self) -> Suggestion { Suggestion { ..self, score: @score / 2 } }
+
 pub spec fn is_ranked(items: [Suggestion]) -> Bool {
   every j in 0..items.size {
     every i in 0..j { items[i].outranks(items[j]) }

@@ -104,6 +104,24 @@ pub fn Node.remove(edit self, key: [u8], item: Suggestion) {
   if @best.items.has(item) { @best = best_of(@here, @children, @best.limit) }
 }
 
+// Rounding makes new ties, which can let in an item that was left out before. So the shortlists
+// can't just be aged where they are, and are rebuilt from the leaves up.
+pub fn Node.age(edit self) {
+  claim @best.limit == old @best.limit
+  claim every key: AnyKey { is_aged(@filed(key.bytes), (old self).filed(key.bytes)) }
+
+  spec before = self
+  @here = @here.map(item => item.aged())
+  for _, edit child in @children { child.age() }
+
+  proof all_keys_are_aged(before, @here, @children)
+  @best = best_of(@here, @children, @best.limit)
+}
+
+pub spec fn is_aged(after: [Suggestion], before: [Suggestion]) -> Bool {
+  after.size == before.size and every i in 0..after.size { after[i] == before[i].aged() }
+}
+
 // Works out a node's shortlist afresh. It only needs the children's shortlists, not their subtrees.
 fn best_of(here: [Suggestion], children: Map<u8, Node>, limit: Limit) -> Shortlist {
   proved require every _, child in children { child.best.limit == limit }

@@ -48,3 +48,11 @@ test "an item stays listed until its last key is removed" {
   expect root.names_under("") == ""
   expect root.children.is_empty()  // Empty branches are pruned, so renames don't leak memory.
 }
+
+test "aging makes a tie that lets in an entry from below" {
+  var root = tree_of([("cab", 2), ("car", 3), ("cat", 3)])
+  expect root.names_under("c") == "car cat"
+
+  root.age()
+  expect root.best_under("c") == [entry("cab", 1), entry("car", 1)]
+}

@@ -108,3 +108,23 @@ proof fn covers_all_below(here: [Suggestion], children: Map<u8, Node>, best: Sho
     }
   }
 }
+
+proof fn all_keys_are_aged(before: Node, here: [Suggestion], children: Map<u8, Node>) {
+  require is_aged(here, before.here)
+  require every byte: u8 { children.has(byte) == before.children.has(byte) }
+  require every byte, child in children {
+    every rest: AnyKey {
+      is_aged(child.filed(rest.bytes), before.children[byte].filed(rest.bytes))
+    }
+  }
+
+  claim every key: AnyKey {
+    is_aged(filed_in(here, children, key.bytes), before.filed(key.bytes))
+  } by {
+    if key.bytes.size > 0 and children.get(key.bytes[0]) is some(child) {
+      rest = AnyKey { bytes: key.bytes[1..] }
+      prove filed_in(here, children, key.bytes) == child.filed(rest.bytes)
+      prove before.filed(key.bytes) == before.children[key.bytes[0]].filed(rest.bytes)
+    }
+  }
+}
