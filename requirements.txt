@@ -1,0 +1,2 @@
+# The older module only needs Python's standard library.
+# files: legacy/autocomplete.py

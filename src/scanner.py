@@ -1,0 +1,43 @@
+"""Passes the calls of scanner.stet on to the older module, and decides nothing itself."""
+
+import autocomplete
+from stet import Change, Event, Row
+
+
+def normalize(text):
+    return autocomplete.normalize(text)
+
+
+class Scanner:
+    def __init__(self):
+        self.old = autocomplete.Autocomplete()
+
+    @staticmethod
+    def new():
+        return Scanner()
+
+    def apply(self, event):
+        match event:
+            case Event.age:
+                self.old.age()
+            case Event.change(id, Change.add(name)):
+                self.old.add(id, name)
+            case Event.change(id, Change.pick):
+                self.old.pick(id)
+            case Event.change(id, Change.rename(name)):
+                self.old.rename(id, name)
+            case Event.change(id, Change.alias(name)):
+                self.old.alias(id, name)
+            case Event.change(id, Change.unalias(name)):
+                self.old.unalias(id, name)
+            case Event.change(id, Change.hide):
+                self.old.hide(id)
+            case Event.change(id, Change.show):
+                self.old.show(id)
+            case Event.change(id, Change.delete):
+                self.old.delete(id)
+            case _:
+                raise NotImplementedError(event)
+
+    def suggest(self, typed, limit):
+        return [Row(entry.id, entry.name, entry.score) for entry in self.old.suggest(typed, limit)]

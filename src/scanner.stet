@@ -1,0 +1,17 @@
+// The older Python module, legacy/autocomplete.py. scanner.py answers this port by calling it.
+import glue
+import ./history { Event }
+
+// A line of the search box. Its score is any Int, so that a wrong one is shown and not refused.
+pub data Row { id: Text, name: Text, score: Int }
+
+// A handle to one Autocomplete object.
+pub foreign type Scanner
+
+pub port Legacy {
+  // The tree uses this too, since a copy in Stet would drift from Python's Unicode tables.
+  normalize(text: Str) readonly -> Text fails glue.LibraryError
+  Scanner.new() -> Scanner
+  Scanner.apply(edit self, event: Event) fails glue.LibraryError
+  Scanner.suggest(self, typed: Str, limit: Int) readonly -> List<Row> fails glue.LibraryError
+}

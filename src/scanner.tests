@@ -1,0 +1,39 @@
+// These call the real Python module.
+
+expect Legacy.normalize("  Café   REPORT ") == "cafe report"
+expect Legacy.normalize("Cafe\u{301}") == "cafe"
+expect Legacy.normalize("Q1/Q2—plan (draft)") == "q1 q2 plan draft"
+expect Legacy.normalize("O'Brien’s Straße") == "obriens strasse"
+expect Legacy.normalize("Oﬃce™ ２") == "officetm 2"
+expect Legacy.normalize("会議 Отчёт") == "会議 отчет"
+expect Legacy.normalize("?!") == ""
+
+// The comparison types the prefixes of normalized names, and relies on this to reach every branch.
+test "a prefix of normalized text is normalized, apart from a space at its end" (text: Text) {
+  key = Legacy.normalize(text)
+  var prefix = ""
+  for char in key.chars {
+    prefix.push_char(char)
+    expect Legacy.normalize(prefix) == prefix.trim_suffix(" ")
+  }
+}
+
+test "the older module ranks by score, and lists an entry once" {
+  var scanner = Scanner.new()
+  scanner.apply(:change("1", :add("Rent")))
+  scanner.apply(:change("2", :add("Review")))
+  scanner.apply(:change("3", :add("récap")))
+  scanner.apply(:change("2", :alias("Results")))
+  scanner.apply(:change("2", :pick))
+  scanner.apply(:age)
+  expect scanner.suggest("RE", 2)
+    == [Row { id: "2", name: "Review", score: 50 }, Row { id: "3", name: "récap", score: 0 }]
+
+  scanner.apply(:change("2", :hide))
+  expect scanner.suggest("re", 2).map(row => row.name) == ["récap", "Rent"]
+}
+
+test "an exception in Python comes back as a failure" {
+  var scanner = Scanner.new()
+  expect scanner.apply(:change("nobody", :pick)) fails glue.LibraryError { .. }
+}
