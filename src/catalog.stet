@@ -138,6 +138,8 @@ pub fn Catalog.age(edit self) {
 }
 
 pub fn Catalog.suggest(self, prefix: Str) -> [Suggestion] {
+  from self
+
   // Highest score first, and equal scores in alphabetical order.
   claim every j in 0..result.size {
     every i in 0..j {

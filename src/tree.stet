@@ -162,6 +162,7 @@ fn best_of(here: [Suggestion], children: Map<u8, Node>, limit: Limit) -> Shortli
 }
 
 pub fn Node.best_under(self, prefix: [u8]) -> [Suggestion] {
+  from self
   claim @is_best_under(prefix, result)
 
   if prefix.is_empty() { return @best.items }
