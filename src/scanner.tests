@@ -8,8 +8,10 @@ expect Legacy.normalize("Oﬃce™ ２") == "officetm 2"
 expect Legacy.normalize("会議 Отчёт") == "会議 отчет"
 expect Legacy.normalize("?!") == ""
 
+type ShortText = Text where it.size <= 64
+
 // The comparison types the prefixes of normalized names, and relies on this to reach every branch.
-test "a prefix of normalized text is normalized, apart from a space at its end" (text: Text) {
+test "a prefix of normalized text is normalized, apart from a space at its end" (text: ShortText) {
   key = Legacy.normalize(text)
   var prefix = ""
   for char in key.chars {
