@@ -8,10 +8,9 @@ pub data Entry { suggestion: Suggestion, aliases: List<Text> = [], is_hidden: Bo
 
 pub fn Entry.id(self) -> Str { @suggestion.label.id }
 
-// The keys that the entry is filed under, which are none while it's hidden.
-fn Entry.keys(self) -> List<Text> {
-  if @is_hidden { [] } else { @aliases + [@suggestion.label.key] }
-}
+pub fn Entry.keys(self) -> List<Text> { @aliases + [@suggestion.label.key] }
+
+fn Entry.visible_keys(self) -> List<Text> { if @is_hidden { [] } else { @keys() } }
 
 pub spec fn Entry.matches(self, prefix: [u8]) -> Bool {
   not @is_hidden
@@ -84,7 +83,7 @@ fn file(edit root: Node, entry: Entry) {
     }
   }
 
-  keys = entry.keys()
+  keys = entry.visible_keys()
   for at, name in keys {
     invariant root.best.limit == (old root).best.limit
     invariant every key: AnyKey {
@@ -109,7 +108,7 @@ fn unfile(edit root: Node, entry: Entry) {
     }
   }
 
-  keys = entry.keys()
+  keys = entry.visible_keys()
   for at, name in keys {
     invariant root.best.limit == (old root).best.limit
     invariant every key: AnyKey {

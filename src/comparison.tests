@@ -1,0 +1,98 @@
+import ./history { Problem }
+
+expect prefixes([]) == [""]
+expect prefixes(["ab", "a c", "", "ab"]) == ["", "a", "a c", "ab"]
+expect prefixes(["会議"]) == ["", "会", "会議"]
+
+// Both sides have "Ab" and "Cd". To make them disagree, a test then tells only Python something.
+fn two_entries(scope: Scope) -> Comparison {
+  var comparison = Comparison.new(2, scope)
+  expect comparison.apply(:change("1", :add("Ab"))).is_empty()
+  expect comparison.apply(:change("2", :add("Cd"))).is_empty()
+  comparison
+}
+
+fn typed(differing: [Answers]) -> List<Text> { differing.map(answers => answers.typed) }
+
+test "a different score is a difference, even in the same order" {
+  var comparison = two_entries(:changed)
+  comparison.scanner.apply(:change("1", :pick))
+  differing = comparison.compare_all()
+  expect typed(differing) == ["", "a", "ab"] and comparison.differences == 3
+  expect differing[1].from_scan == [Row { id: "1", name: "Ab", score: 100 }]
+  expect differing[1].from_tree == [Row { id: "1", name: "Ab", score: 0 }]
+}
+
+test "the scope says how soon a difference in another entry is seen" {
+  scope = each(Scope.all)
+  var comparison = two_entries(scope)
+  comparison.scanner.apply(:change("1", :pick))
+  expected: List<Text> = match scope {
+    :changed => [""]
+    :everything => ["", "a", "ab"]
+    :end => []
+  }
+
+  expect typed(comparison.apply(:change("2", :pick))) == expected
+  expect typed(comparison.apply(:age)).size == if scope == :end { 0 } else { 3 }
+  expect typed(comparison.compare_all()) == ["", "a", "ab"]
+}
+
+test "what's left under a former name is found" {
+  var comparison = two_entries(:changed)
+  comparison.scanner.apply(:change("1", :alias("Ab")))
+  expect typed(comparison.apply(:change("1", :rename("Xy")))) == ["a", "ab"]
+  expect typed(comparison.compare_all()) == ["a", "ab"]
+}
+
+test "an event that's refused reaches neither side" {
+  var comparison = two_entries(:everything)
+  expect comparison.apply(:change("1", :add("Other"))) fails Problem.id_in_use
+  expect comparison.compare_all().is_empty() and comparison.events == 2
+}
+
+// These names share prefixes, and some are the same once they're normalized, or are empty then.
+const names: List<Text> = ["a", "A", "ab", "Áb", "a b", "a-c", "abc", "b", "ß", "ss", "я", "?"]
+
+type NameIndex = Int where 0 <= it < 12
+type Id = Int where 1 <= it <= 5
+
+type Step =
+  | age
+  | pick(Id)
+  | rename(Id, NameIndex)
+  | alias(Id, NameIndex)
+  | unalias(Id, NameIndex)
+  | hide(Id)
+  | show(Id)
+  | replace(Id, NameIndex)
+
+type Small = Int where 1 <= it <= 3
+
+fn Step.events(self) -> List<Event> {
+  match self {
+    :age => [:age]
+    :pick(id) => [:change("{id}", :pick)]
+    :rename(id, name) => [:change("{id}", :rename(names[name]))]
+    :alias(id, name) => [:change("{id}", :alias(names[name]))]
+    :unalias(id, name) => [:change("{id}", :unalias(names[name]))]
+    :hide(id) => [:change("{id}", :hide)]
+    :show(id) => [:change("{id}", :show)]
+    :replace(id, name) => [:change("{id}", :delete), :change("{id}", :add(names[name]))]
+  }
+}
+
+test "the tree and the Python module agree on every prefix after every event" (
+  limit: Small,
+  first_names: [NameIndex; 5],
+  steps: [Step; 24],
+) {
+  var comparison = Comparison.new(limit, :everything)
+  for at, name in first_names {
+    expect comparison.apply(:change("{at + 1}", :add(names[name]))) == []
+  }
+
+  for step in steps {
+    for event in step.events() { expect comparison.apply(event) == [] }
+  }
+}
