@@ -1,0 +1,44 @@
+// The text that the command prints. Names come from the history, so control characters in them are
+// replaced. `place` says where in the history a lookup was made.
+import printf
+import unicode
+import ./comparison { Answers }
+import ./scanner { Row }
+
+// Shows one list if the two sides agree, and otherwise both, with a ! on each rank that differs.
+pub fn answers(place: Str, found: Answers) -> Text {
+  heading = "{place}: \"{printf.replace_control_chars(found.typed)}\""
+  if found.differ() { return "{heading} differs\n{side_by_side(found)}" }
+  if found.from_tree.is_empty() { return "{heading} suggests nothing\n" }
+
+  var rows = List<List<Text>>()
+  for at, row in found.from_tree { rows.push(["  {at + 1}."] + cells(row)) }
+  "{heading} suggests\n{unicode.format_table(rows, [:right, :left, :right])}"
+}
+
+fn side_by_side(found: Answers) -> Text {
+  var rows: List<List<Text>> = [["", "", "old module", "score", "prefix tree", "score"]]
+  for at in 0..max(found.from_scan.size, found.from_tree.size) {
+    scan = found.from_scan.get(at)
+    tree = found.from_tree.get(at)
+    mark = if scan == tree { " " } else { "!" }
+    rows.push([mark, "{at + 1}."] + cells(scan) + cells(tree))
+  }
+
+  unicode.format_table(rows, [:left, :right, :left, :right, :left, :right])
+}
+
+fn cells(row: Row?) -> List<Text> {
+  shown = row else return ["(none)", "-"]
+  ["{shown.name} [{shown.id}]", "{shown.score}"]
+}
+
+pub fn summary(events: Int, lookups: Int, differences: Int) -> Text {
+  verdict = if differences == 0 {
+    "no differences"
+  } else {
+    differences.with_noun("difference", "differences")
+  }
+
+  "{events.with_noun("event", "events")}, {lookups.with_noun("lookup", "lookups")} compared, {verdict}\n"
+}
