@@ -10,7 +10,9 @@ pub fn Entry.id(self) -> Str { @suggestion.label.id }
 
 pub fn Entry.keys(self) -> List<Text> { @aliases + [@suggestion.label.key] }
 
-fn Entry.visible_keys(self) -> List<Text> { if @is_hidden { [] } else { @keys() } }
+fn Entry.visible_keys(self) -> List<Text> {
+  if @is_hidden { [] } else { @keys() }
+}
 
 pub spec fn Entry.matches(self, prefix: [u8]) -> Bool {
   not @is_hidden

@@ -74,17 +74,24 @@ pub fn Shortlist.merge(edit self, other: Shortlist) {
   claim every item: Suggestion {
     if (old self).covers(item) or other.covers(item) { @covers(item) }
   }
+
   claim every item in @items { other.items.has(item) or (old @items).has(item) }
 
   for at, candidate in other.items {
     invariant @limit == old @limit
-    invariant every item: Suggestion { if (old self).covers(item) { @covers(item) } }
+    invariant every item: Suggestion {
+      if (old self).covers(item) { @covers(item) }
+    }
+
     invariant every item in other.items[..at] { @covers(item) }
     invariant every item in @items { other.items.has(item) or (old @items).has(item) }
+
     @offer(candidate)
   }
 
-  prove every item: Suggestion { if other.covers(item) { @covers(item) } } by {
+  prove every item: Suggestion {
+    if other.covers(item) { @covers(item) }
+  } by {
     covering_is_transitive(self, other, item)
   }
 }
