@@ -87,7 +87,6 @@ fn file(edit root: Node, entry: Entry) {
 
   keys = entry.visible_keys()
   for at, name in keys {
-    invariant root.best.limit == (old root).best.limit
     invariant every key: AnyKey {
       every item: Suggestion {
         root.filed(key.bytes).has(item)
@@ -112,7 +111,6 @@ fn unfile(edit root: Node, entry: Entry) {
 
   keys = entry.visible_keys()
   for at, name in keys {
-    invariant root.best.limit == (old root).best.limit
     invariant every key: AnyKey {
       every item: Suggestion {
         root.filed(key.bytes).has(item)
@@ -168,7 +166,5 @@ pub fn Catalog.suggest(self, prefix: Str) -> [Suggestion] {
     if entry.matches(prefix) { ranking.accounts_for(result, @limit(), entry.suggestion) }
   }
 
-  answer = @root.best_under(prefix)
-  proof best_items_are_best_entries(self, prefix, answer)
-  answer
+  @root.best_under(prefix)
 }

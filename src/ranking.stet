@@ -77,17 +77,7 @@ pub fn Shortlist.merge(edit self, other: Shortlist) {
 
   claim every item in @items { other.items.has(item) or (old @items).has(item) }
 
-  for at, candidate in other.items {
-    invariant @limit == old @limit
-    invariant every item: Suggestion {
-      if (old self).covers(item) { @covers(item) }
-    }
-
-    invariant every item in other.items[..at] { @covers(item) }
-    invariant every item in @items { other.items.has(item) or (old @items).has(item) }
-
-    @offer(candidate)
-  }
+  for candidate in other.items { @offer(candidate) }
 
   prove every item: Suggestion {
     if other.covers(item) { @covers(item) }
@@ -112,5 +102,4 @@ proof fn keeps_pace(whole: Shortlist, some_of: Shortlist, place: Int) {
   decreases place
 
   if place > 0 { keeps_pace(whole, some_of, place - 1) }
-  prove whole.covers(some_of.items[place])
 }

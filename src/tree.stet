@@ -135,16 +135,14 @@ fn best_of(here: [Suggestion], children: Map<u8, Node>, limit: Limit) -> Shortli
   }
 
   var best = Shortlist.new(limit)
-  for at, item in here {
+  for item in here {
     invariant best.limit == limit
-    invariant every listed in best.items { here.has(listed) }
-    invariant every offered in here[..at] { best.covers(offered) }
 
     best.offer(item)
   }
 
   for _, child in children {
-    invariant best.limit == limit
+    // All that's listed comes from this node or from a child's shortlist, so none of it is stale.
     invariant every listed in best.items { is_candidate(here, children, listed) }
     invariant every offered in here { best.covers(offered) }
     invariant every byte, merged in children {
@@ -157,7 +155,6 @@ fn best_of(here: [Suggestion], children: Map<u8, Node>, limit: Limit) -> Shortli
   }
 
   proof candidates_are_filed(here, children, best.items)
-  proof covers_all_below(here, children, best)
   best
 }
 

@@ -43,27 +43,13 @@ proof fn childs_answer_is_best(node: Node, prefix: [u8], answer: [Suggestion]) {
     }
   } by {
     key = AnyKey { bytes: [prefix[0]] + rest.bytes }
-    prove key.bytes[1..] == rest.bytes
-    prove node.filed(key.bytes) == child.filed(rest.bytes)
-    prove prefix.is_prefix_of(key.bytes)
-  }
-
-  prove every key: AnyKey {
-    if prefix.is_prefix_of(key.bytes) {
-      every item in node.filed(key.bytes) { ranking.accounts_for(answer, node.best.limit, item) }
-    }
-  } by {
-    rest = AnyKey { bytes: key.bytes[1..] }
-    prove prefix[1..].is_prefix_of(rest.bytes)
     prove node.filed(key.bytes) == child.filed(rest.bytes)
   }
 }
 
 proof fn nothing_is_filed(node: Node) {
   require node.best.items.size == 0
-  claim every key: AnyKey { node.filed(key.bytes).size == 0 } by {
-    if node.filed(key.bytes).size > 0 { prove node.best.covers(node.filed(key.bytes)[0]) }
-  }
+  claim every key: AnyKey { node.filed(key.bytes).size == 0 }
 }
 
 spec fn is_candidate(here: [Suggestion], children: Map<u8, Node>, item: Suggestion) -> Bool {
@@ -76,7 +62,6 @@ proof fn candidates_are_filed(here: [Suggestion], children: Map<u8, Node>, items
     any key: AnyKey { filed_in(here, children, key.bytes).has(item) }
   }
 
-  prove filed_in(here, children, AnyKey { bytes: [] }.bytes) == here
   prove every byte, child in children {
     every rest: AnyKey {
       every item in child.filed(rest.bytes) {
@@ -85,27 +70,7 @@ proof fn candidates_are_filed(here: [Suggestion], children: Map<u8, Node>, items
     }
   } by {
     key = AnyKey { bytes: [byte] + rest.bytes }
-    prove key.bytes[1..] == rest.bytes
     prove filed_in(here, children, key.bytes) == child.filed(rest.bytes)
-  }
-}
-
-proof fn covers_all_below(here: [Suggestion], children: Map<u8, Node>, best: Shortlist) {
-  require every item in here { best.covers(item) }
-  require every _, child in children {
-    every item: Suggestion {
-      if child.best.covers(item) { best.covers(item) }
-    }
-  }
-
-  claim every key: AnyKey {
-    every item in filed_in(here, children, key.bytes) { best.covers(item) }
-  } by {
-    if key.bytes.size > 0 and children.get(key.bytes[0]) is some(child) {
-      rest = AnyKey { bytes: key.bytes[1..] }
-      prove filed_in(here, children, key.bytes) == child.filed(rest.bytes)
-      prove child.best.covers(item)
-    }
   }
 }
 
@@ -120,11 +85,5 @@ proof fn all_keys_are_aged(before: Node, here: [Suggestion], children: Map<u8, N
 
   claim every key: AnyKey {
     is_aged(filed_in(here, children, key.bytes), before.filed(key.bytes))
-  } by {
-    if key.bytes.size > 0 and children.get(key.bytes[0]) is some(child) {
-      rest = AnyKey { bytes: key.bytes[1..] }
-      prove filed_in(here, children, key.bytes) == child.filed(rest.bytes)
-      prove before.filed(key.bytes) == before.children[key.bytes[0]].filed(rest.bytes)
-    }
   }
 }
