@@ -3,6 +3,7 @@ import ./catalog { Catalog }
 import ./history { Event }
 import ./ranking { Limit }
 import ./replacement
+import ./roster { Roster }
 import ./scanner { Row, Scanner }
 
 // What's compared after each event. Every prefix is compared once the history ends, in any case.
@@ -21,6 +22,7 @@ pub type Comparison {
   scope: Scope,
   catalog: Catalog,
   scanner: Scanner,
+  roster: Roster = Roster.new(),
   // Every name and alias so far. Those that are gone stay here, as a stale entry would be under
   // one.
   keys: Set<Text> = Set(),
@@ -51,6 +53,7 @@ pub fn Comparison.apply(edit self, event: Event) -> List<Answers> {
   keys_before = @keys_of(event)
   replacement.apply(edit @catalog, event)  // This goes first, since it refuses a wrong id.
   @scanner.apply(event)
+  @roster.apply(event)
   @events += 1
 
   keys_after = @keys_of(event)
@@ -65,10 +68,12 @@ pub fn Comparison.apply(edit self, event: Event) -> List<Answers> {
 // Returns the answers that differ, over every prefix of every name and alias so far.
 pub fn Comparison.compare_all(edit self) -> List<Answers> { @compare_prefixes(@keys.keys()) }
 
+// The history's keys show a name that a side has lost, and the catalog's one that it has made up.
 fn Comparison.keys_of(self, event: Event) -> List<Text> {
   :change(id, _) = event else return []
-  entry = @catalog.entries.get(id) else return []
-  entry.keys()
+  var keys = @roster.keys_of(id)
+  if @catalog.entries.get(id) is some(entry) { keys.append(entry.keys()) }
+  keys
 }
 
 fn Comparison.compare_prefixes(edit self, keys: [Text]) -> List<Answers> {

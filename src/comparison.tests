@@ -1,4 +1,5 @@
-import ./history { Problem }
+import ./history { Change, Problem }
+import ./scanner { Legacy }
 
 expect prefixes([]) == [""]
 expect prefixes(["ab", "a c", "", "ab"]) == ["", "a", "a c", "ab"]
@@ -43,6 +44,26 @@ test "what's left under a former name is found" {
   comparison.scanner.apply(:change("1", :alias("Ab")))
   expect typed(comparison.apply(:change("1", :rename("Xy")))) == ["a", "ab"]
   expect typed(comparison.compare_all()) == ["a", "ab"]
+}
+
+// The tree is the first to normalize an event's name, and is told that it's "ab" again.
+fn lose_next_name() { Legacy.normalize.answer_next("ab") }
+
+test "a name that the tree loses is still compared" {
+  scope = each(Scope.all)
+  (id, change) = each(("1", Change.alias("Xy")), ("1", :rename("Xy")), ("3", :add("Xy")))
+  var comparison = two_entries(scope)
+  lose_next_name()
+  expect typed(comparison.apply(:change(id, change))).has("xy") == (scope != :end)
+  expect typed(comparison.compare_all()).last_items(2) == ["x", "xy"]
+}
+
+test "an alias that's lost while its entry is hidden is found as soon as that's shown" {
+  var comparison = two_entries(:changed)
+  expect comparison.apply(:change("1", :hide)).is_empty()
+  lose_next_name()
+  expect comparison.apply(:change("1", :alias("Xy"))).is_empty()
+  expect typed(comparison.apply(:change("1", :show))) == ["x", "xy"]
 }
 
 test "an event that's refused reaches neither side" {

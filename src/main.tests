@@ -42,13 +42,19 @@ test "a difference is shown where it arises and at the end, and the run fails" {
   Legacy.normalize.answer_next("b")  // The tree now files "A" under the wrong key.
   expect run("add 1 A\n") == 1
   expect Stdout.out == """
+    line 1: "a" differs
+           old module  score  prefix tree  score
+    !  1.  A [1]           0  (none)           -
     line 1: "b" differs
            old module  score  prefix tree  score
     !  1.  (none)          -  A [1]            0
+    end: "a" differs
+           old module  score  prefix tree  score
+    !  1.  A [1]           0  (none)           -
     end: "b" differs
            old module  score  prefix tree  score
     !  1.  (none)          -  A [1]            0
-    1 event, 4 lookups compared, 2 differences
+    1 event, 6 lookups compared, 4 differences
 
     """
 }
@@ -56,7 +62,8 @@ test "a difference is shown where it arises and at the end, and the run fails" {
 test "the end is compared whatever the scope" {
   Legacy.normalize.answer_next("b")
   expect run("add 1 A\n", ["--compare", "end"]) == 1
-  expect Stdout.out.starts_with("end: \"b\" differs\n")
+  expect Stdout.out.starts_with("end: \"a\" differs\n")
+  expect Stdout.out.contains("end: \"b\" differs\n")
 }
 
 test "an empty history has no differences" {
