@@ -1,4 +1,5 @@
 import ./history { Change, Problem }
+import ./model { Model }
 import ./scanner { Legacy }
 
 expect prefixes([]) == [""]
@@ -73,7 +74,7 @@ test "an event that's refused reaches neither side" {
 }
 
 // These names share prefixes, and some are the same once they're normalized, or are empty then.
-const names: List<Text> = ["a", "A", "ab", "Áb", "a b", "a-c", "abc", "b", "ß", "ss", "я", "?"]
+const names: List<Text> = model.spellings.map(((written, _)) => written)
 
 type NameIndex = Int where 0 <= it < 12
 type Id = Int where 1 <= it <= 5
@@ -87,6 +88,8 @@ type Step =
   | hide(Id)
   | show(Id)
   | replace(Id, NameIndex)
+  | add(Id, NameIndex)
+  | delete(Id)
 
 type Small = Int where 1 <= it <= 3
 
@@ -100,20 +103,60 @@ fn Step.events(self) -> List<Event> {
     :hide(id) => [:change("{id}", :hide)]
     :show(id) => [:change("{id}", :show)]
     :replace(id, name) => [:change("{id}", :delete), :change("{id}", :add(names[name]))]
+    :add(id, name) => [:change("{id}", :add(names[name]))]
+    :delete(id) => [:change("{id}", :delete)]
   }
 }
 
-test "the tree and the Python module agree on every prefix after every event" (
+fn play(edit comparison: Comparison, edit plain: Model, event: Event) {
+  match plain.apply(event) {
+    none => expect comparison.apply(event) == []
+    some(:id_in_use) => expect comparison.apply(event) fails Problem.id_in_use
+    some(_) => expect comparison.apply(event) fails Problem.unknown_id
+  }
+
+  for (text, _) in model.spellings + model.other_spellings {
+    rows = plain.suggest(text, comparison.limit)
+    expect comparison.look_up(text) == Answers { typed: text, from_scan: rows, from_tree: rows }
+  }
+}
+
+test "after every event, the two sides agree on every prefix, and with a plain model" (
   limit: Small,
   first_names: [NameIndex; 5],
-  steps: [Step; 24],
+  steps: [Step; 32],
 ) {
-  var comparison = Comparison.new(limit, :everything)
+  set_time_limit(120s)
+  var comparison = Comparison.new(limit, :everything), plain = Model.new()
   for at, name in first_names {
-    expect comparison.apply(:change("{at + 1}", :add(names[name]))) == []
+    play(edit comparison, edit plain, :change("{at + 1}", :add(names[name])))
   }
 
   for step in steps {
-    for event in step.events() { expect comparison.apply(event) == [] }
+    for event in step.events() { play(edit comparison, edit plain, event) }
   }
+}
+
+// Generated histories seldom age one score often enough to round it.
+test "both sides round a score down to nothing, hidden or not" {
+  var comparison = Comparison.new(2, :everything), plain = Model.new()
+  for (id, name) in [("1", "b"), ("2", "a")] {
+    play(edit comparison, edit plain, :change(id, :add(name)))
+  }
+
+  play(edit comparison, edit plain, :change("1", :pick))
+  while_aging = each(Change.hide, :show)
+  for score in [50, 25, 12, 6, 3, 1, 0, 0] {
+    for event in [Event.change("1", while_aging), :age, :change("1", :show)] {
+      play(edit comparison, edit plain, event)
+    }
+
+    expect comparison.look_up("b").from_scan == [Row { id: "1", name: "b", score }]
+  }
+}
+
+test "entries with the same name come in code point order of their ids, on both sides" {
+  var comparison = Comparison.new(5, :everything)
+  for id in ["é", "a", "9", "B", "10"] { expect comparison.apply(:change(id, :add("Plan"))) == [] }
+  expect comparison.look_up("p").from_scan.map(row => row.id) == ["10", "9", "B", "a", "é"]
 }
