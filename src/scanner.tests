@@ -20,6 +20,19 @@ test "a prefix of normalized text is normalized, apart from a space at its end" 
   }
 }
 
+// Generated text only reaches a few of the characters that decompose or fold into others.
+test "normalizing again changes nothing, for any character" {
+  for first in 0..0x110000 by 0x1000 {
+    var text = ""
+    for point in first..first + 0x1000 {
+      if Char.of(u32(point)) is some(char) { text.push_char(char) }
+    }
+
+    key = Legacy.normalize(text)
+    expect Legacy.normalize(key) == key
+  }
+}
+
 test "the older module ranks by score, and lists an entry once" {
   var scanner = Scanner.new()
   scanner.apply(:change("1", :add("Rent")))

@@ -1,12 +1,17 @@
 #!/usr/bin/env python3
-"""Plays long random histories through the built program, which has to find no differences."""
+"""Plays long random histories through the built program.
+
+It has to find no differences, and to suggest what a plain model does."""
 
 import os
 import random
 import subprocess
+from types import SimpleNamespace
 
 SYLLABLES = ["re", "Re", "ré", "port", "a", "an", "ß", "ss", "Я", "会", "1", "'s", " ", "-"]
 VERBS = ["pick"] * 8 + ["rename", "alias", "unalias", "hide", "show", "delete"]
+# What normalizing does to the syllables, written out so as not to rely on the older module.
+FOLDED = str.maketrans({"R": "r", "é": "e", "ß": "ss", "Я": "я", "'": "", "-": " ", "?": " "})
 
 
 def history(entries, changes, agings):
@@ -35,19 +40,76 @@ def history(entries, changes, agings):
             yield f"add {id} {name()}"
         if done % (changes // agings) == 0:
             yield "age"
+        if done % 25 == 0:
+            yield f"type {name()[: rng.randint(0, 4)].strip()}"
 
 
-def check(events, *options):
-    events = list(events)
+def normalized(text):
+    return " ".join(text.translate(FOLDED).split())
+
+
+def model(lines, top):
+    """Returns what the `type` lines should print, and every key that the history gave an entry."""
+    entries, printed, keys = {}, [], set()
+    for number, line in enumerate(lines, 1):
+        verb, _, rest = line.partition(" ")
+        id, _, name = rest.partition(" ")
+        key, entry = normalized(name), entries.get(id)
+        if verb in ("add", "rename", "alias"):
+            keys.add(key)
+        match verb:
+            case "add":
+                entries[id] = SimpleNamespace(name=name, key=key, aliases=[], score=0, shown=True)
+            case "pick":
+                entry.score += 100
+            case "rename":
+                entry.name, entry.key = name, key
+            case "alias":
+                entry.aliases.append(key)
+            case "unalias":
+                entry.aliases = [alias for alias in entry.aliases if alias != key]
+            case "hide" | "show":
+                entry.shown = verb == "show"
+            case "delete":
+                del entries[id]
+            case "age":
+                for entry in entries.values():
+                    entry.score >>= 1
+            case "type":
+                rows = suggestions(entries, normalized(rest))[:top]
+                printed += [f'line {number}: "{rest}" suggests{"" if rows else " nothing"}', *rows]
+    return printed, keys
+
+
+def suggestions(entries, prefix):
+    ranked = sorted(
+        (-entry.score, entry.key, entry.name, id)
+        for id, entry in entries.items()
+        if entry.shown and any(key.startswith(prefix) for key in [entry.key, *entry.aliases])
+    )
+    return [f"{at}. {name} [{id}] {-score}" for at, (score, _, name, id) in enumerate(ranked, 1)]
+
+
+def check(lines, *options, top=5):
+    lines = list(lines)
     command = [os.environ["PROGRAM"], *options]
-    run = subprocess.run(command, input="\n".join(events), capture_output=True, encoding="utf-8")
-    assert run.returncode == 0, run.stdout[:2000] + run.stderr
-    assert run.stdout.startswith(f"{len(events):,} events, "), run.stdout
-    assert run.stdout.endswith(" lookups compared, no differences\n"), run.stdout
+    run = subprocess.run(command, input="\n".join(lines), capture_output=True, encoding="utf-8")
+    assert run.returncode == 0, run.stdout[-2000:] + run.stderr
+    *printed, summary = run.stdout.splitlines()
+    expected, keys = model(lines, top)
+    for got, wanted in zip(printed, expected, strict=True):
+        assert got.split() == wanted.split(), (got, wanted)  # The model doesn't line up columns.
+
+    typed = sum(line.startswith("type") for line in lines)
+    assert summary.startswith(f"{len(lines) - typed:,} events, "), summary
+    assert summary.endswith(" lookups compared, no differences"), summary
+    if "end" in options:
+        prefixes = {key[:end].rstrip() for key in keys for end in range(len(key) + 1)}
+        assert f" {len(prefixes) + typed:,} lookups" in summary, (summary, len(prefixes), typed)
 
 
 check(history(entries=150, changes=2_000, agings=20))
-check(history(entries=2_000, changes=10_000, agings=10), "--compare", "end", "--top", "12")
+check(history(entries=2_000, changes=10_000, agings=10), "--compare", "end", "--top", "12", top=12)
 
 # The tree has a level for each byte of a name.
 check([f"add 1 {'a' * 2_000}", "pick 1", "age", "rename 1 b"], "--compare", "end")
