@@ -3,7 +3,7 @@
 import ./catalog { Catalog, Entry }
 import ./history { Change, Event, Problem }
 import ./ranking { Label, Suggestion }
-import ./scanner { Legacy }
+import ./scanner { Legacy, normalized_to }
 
 const pick_points = 100
 
@@ -14,6 +14,31 @@ pub fn apply(edit catalog: Catalog, event: Event) {
   }
 
   claim if succeeds and event is :change(id, :delete) { not catalog.entries.has(id) }
+  claim catalog.limit() == (old catalog).limit()
+
+  // An event is refused exactly when its id is wrong. Any other is accepted, unless Python fails.
+  claim (fails Problem.id_in_use)
+    == (event is :change(id, :add(_)) and (old catalog).entries.has(id))
+  claim (fails Problem.unknown_id)
+    == (event is :change(id, change)
+      and change is not :add(_)
+      and not (old catalog).entries.has(id))
+  claim succeeds or fails Problem or Legacy.normalize failed _
+
+  claim if succeeds and event is :change(id, change) {
+    has_effect(id, change, (old catalog).entries.get(id), catalog.entries.get(id))
+  }
+
+  // A change to one entry leaves the others alone.
+  claim if event is :change(id, _) {
+    every other: Text {
+      other == id or catalog.entries.get(other) == (old catalog).entries.get(other)
+    }
+  }
+
+  claim if event is :age {
+    succeeds and is_halved((old catalog).entries, catalog.entries)
+  }
 
   match event {
     :age => catalog.age()
@@ -21,6 +46,54 @@ pub fn apply(edit catalog: Catalog, event: Event) {
       some(entry) => catalog.put(entry)
       none => catalog.delete(id)
     }
+  }
+}
+
+// What a change does to its entry, and that it does nothing more. The numbers here and in
+// `is_halved` are those in NOTES.md, and are deliberately not taken from the code.
+spec fn has_effect(id: Str, change: Change, before: Entry?, after: Entry?) -> Bool {
+  match (change, before, after) {
+    (:add(name), none, some(now)) => is_named(now, id, name)
+      and now.suggestion.score == 0
+      and now.aliases == []
+      and not now.is_hidden
+    (:pick, some(was), some(now)) => now.suggestion.score == was.suggestion.score + 100
+      and now.suggestion.label == was.suggestion.label
+      and now == Entry { ..was, suggestion: now.suggestion }
+    (:rename(name), some(was), some(now)) => is_named(now, id, name)
+      and now.suggestion.score == was.suggestion.score
+      and now == Entry { ..was, suggestion: now.suggestion }
+    (:alias(name), some(was), some(now)) => sets_alias(was, now, name, is_alias: true)
+    (:unalias(name), some(was), some(now)) => sets_alias(was, now, name, is_alias: false)
+    (:hide, some(was), some(now)) => now == Entry { ..was, is_hidden: true }
+    (:show, some(was), some(now)) => now == Entry { ..was, is_hidden: false }
+    (:delete, some(_), none) => true
+    else => false
+  }
+}
+
+spec fn is_named(entry: Entry, id: Str, name: Str) -> Bool {
+  named = entry.suggestion.label
+  named.id == id and named.name == name and normalized_to(name, named.key)
+}
+
+// The only thing that changes is whether the normalized name is an alias.
+spec fn sets_alias(was: Entry, now: Entry, name: Str, is_alias: Bool) -> Bool {
+  now == Entry { ..was, aliases: now.aliases }
+    and any Legacy.normalize(text) returned key {
+      text == name and every alias: Text {
+        now.aliases.has(alias) == if alias == key { is_alias } else { was.aliases.has(alias) }
+      }
+    }
+}
+
+// Every score is halved, rounding down, and nothing else changes.
+spec fn is_halved(before: Map<Text, Entry>, after: Map<Text, Entry>) -> Bool {
+  (every id, _ in after { before.has(id) }) and every id, was in before {
+    after.get(id) is some(now)
+      and 0 <= was.suggestion.score - 2 * now.suggestion.score <= 1
+      and now.suggestion.label == was.suggestion.label
+      and now == Entry { ..was, suggestion: now.suggestion }
   }
 }
 

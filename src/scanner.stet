@@ -15,3 +15,8 @@ pub port Legacy {
   Scanner.apply(edit self, event: Event) fails glue.LibraryError
   Scanner.suggest(self, typed: Str, limit: Int) readonly -> List<Row> fails glue.LibraryError
 }
+
+// The older module was asked to normalize the text, and this key was its answer.
+pub spec fn normalized_to(text: Str, key: Str) -> Bool {
+  any Legacy.normalize(asked) returned answer { asked == text and answer == key }
+}
