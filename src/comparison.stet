@@ -18,8 +18,8 @@ pub data Answers { typed: Text, from_scan: List<Row>, from_tree: List<Row> }
 pub fn Answers.differ(self) -> Bool { @from_scan != @from_tree }
 
 pub type Comparison {
-  limit: Limit,
-  scope: Scope,
+  pub readonly limit: Limit,
+  pub readonly scope: Scope,
   catalog: Catalog,
   scanner: Scanner,
   roster: Roster = Roster.new(),
@@ -30,18 +30,30 @@ pub type Comparison {
   pub readonly lookups: Int = 0,
   pub readonly differences: Int = 0,
 }
+  claim @catalog.limit() == @limit
 
 pub fn Comparison.new(limit: Limit, scope: Scope) -> Comparison {
+  claim result.limit == limit and result.scope == scope
+  claim result.catalog.entries.is_empty() and result.differences == 0
+
   Comparison { limit, scope, catalog: Catalog.new(limit), scanner: Scanner.new() }
 }
 
 pub fn Comparison.look_up(edit self, typed: Str) -> Answers {
   claim if succeeds { @differences == old @differences + Int(result.differ()) }
+  claim if succeeds {
+    result.typed == typed
+      and replacement.is_answer(@catalog.entries, typed, @limit, result.from_tree)
+  }
 
-  from_tree = replacement.suggest(@catalog, typed).map(item => {
-    Row { id: item.label.id, name: item.label.name, score: item.score }
-  })
+  // The other list is Python's own answer to the same question.
+  claim if succeeds {
+    any Scanner.suggest(_, text, limit) returned rows {
+      text == typed and limit == @limit and rows == result.from_scan
+    }
+  }
 
+  from_tree = replacement.suggest(@catalog, typed)
   answers = Answers { typed, from_scan: @scanner.suggest(typed, @limit), from_tree }
   @lookups += 1
   if answers.differ() { @differences += 1 }

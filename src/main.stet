@@ -38,7 +38,16 @@ fn play(edit comparison: Comparison, line: history.Line, place: Str) {
   for answers in shown { print(report.answers(place, answers)) }
 }
 
+spec fn follows_options(comparison: Comparison) -> Bool {
+  any cli.read<Options>(_, _, _, _, _) returned options {
+    comparison.limit == options.top and comparison.scope == options.compare
+  }
+}
+
 fn main() -> u8 {
+  claim before Comparison.look_up(used, _) { follows_options(used) }
+  claim before Comparison.apply(used, _) { follows_options(used) }
+
   options = cli.read<Options>("suggest-check") catch e { return cli.report(e) }
   var comparison = Comparison.new(options.top, options.compare), line_number = 0, place = ""
   {

@@ -16,6 +16,10 @@ pub fn Suggestion.outranks(self, other: Suggestion) -> Bool {
     result == (@label.key < other.label.key)
   }
 
+  claim if @score == other.score and @label.key == other.label.key {
+    result == ((@label.name, @label.id) < (other.label.name, other.label.id))
+  }
+
   if @score != other.score { return @score > other.score }
   if @label.key != other.label.key { return @label.key < other.label.key }
   if @label.name != other.label.name { return @label.name < other.label.name }

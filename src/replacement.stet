@@ -3,7 +3,7 @@
 import ./catalog { Catalog, Entry }
 import ./history { Change, Event, Problem }
 import ./ranking { Label, Suggestion }
-import ./scanner { Legacy, normalized_to }
+import ./scanner { Legacy, Row, normalized_to }
 
 const pick_points = 100
 
@@ -125,6 +125,50 @@ fn label(id: Str, name: Str) -> Frozen<Label> {
   Frozen.of(Label { id, name, key: Legacy.normalize(name) })
 }
 
-pub fn suggest(catalog: Catalog, typed: Str) -> [Suggestion] {
-  catalog.suggest(Legacy.normalize(typed))
+pub fn suggest(catalog: Catalog, typed: Str) -> List<Row> {
+  claim succeeds or Legacy.normalize failed _
+  claim if succeeds { is_answer(catalog.entries, typed, catalog.limit(), result) }
+
+  catalog.suggest(Legacy.normalize(typed)).map(item => {
+    Row { id: item.label.id, name: item.label.name, score: item.score }
+  })
+}
+
+// The rows are the best for the typed text, as the older module normalizes it.
+pub spec fn is_answer(entries: Map<Text, Entry>, typed: Str, limit: Int, rows: [Row]) -> Bool {
+  any Legacy.normalize(text) returned prefix {
+    text == typed and are_best(entries, prefix, limit, rows)
+  }
+}
+
+spec fn are_best(entries: Map<Text, Entry>, prefix: Str, limit: Int, rows: [Row]) -> Bool {
+  // Each row is a visible entry that matches, with the name and score that it has now.
+  are_current = every row in rows {
+    entries.get(row.id) is some(entry)
+      and entry.matches(prefix)
+      and row.name == entry.suggestion.label.name
+      and row.score == entry.suggestion.score
+  }
+
+  // They're in order, and no entry appears twice.
+  are_ranked = every j in 0..rows.size {
+    every i in 0..j {
+      rows[i].id != rows[j].id and is_above(entries, rows[i].id, rows[j].id)
+    }
+  }
+
+  // A match is only left out if the list is full of better ones.
+  are_complete = every id, entry in entries {
+    not entry.matches(prefix)
+      or (any row in rows { row.id == id })
+      or rows.size == limit and every row in rows { is_above(entries, row.id, id) }
+  }
+
+  rows.size <= limit and are_current and are_ranked and are_complete
+}
+
+spec fn is_above(entries: Map<Text, Entry>, id: Str, other_id: Str) -> Bool {
+  entries.get(id) is some(entry)
+    and entries.get(other_id) is some(other)
+    and entry.suggestion.outranks(other.suggestion)
 }

@@ -10,7 +10,7 @@ fn after(events: Str) -> Catalog {
 }
 
 fn shown(events: Str, typed: Str) -> Text {
-  suggest(after(events), typed).map(item => "{item.label.name}={item.score}").join(" ")
+  suggest(after(events), typed).map(row => "{row.name}={row.score}").join(" ")
 }
 
 // Ties ignore case and accents.
