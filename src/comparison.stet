@@ -15,7 +15,11 @@ pub type Scope =
 // What each side suggests for the same text.
 pub data Answers { typed: Text, from_scan: List<Row>, from_tree: List<Row> }
 
-pub fn Answers.differ(self) -> Bool { @from_scan != @from_tree }
+pub fn Answers.differ(self) -> Bool {
+  claim result == not identical(@from_scan, @from_tree)  // The other claims rely on this meaning.
+
+  @from_scan != @from_tree
+}
 
 pub type Comparison {
   pub readonly limit: Limit,
@@ -31,6 +35,32 @@ pub type Comparison {
   pub readonly differences: Int = 0,
 }
   claim @catalog.limit() == @limit
+
+// Only the counts of lookups and differences may have changed.
+spec fn Comparison.has_state_of(self, other: Comparison) -> Bool {
+  identical(self, Comparison { ..other, lookups: @lookups, differences: @differences })
+}
+
+// The key's first `end` bytes are whole characters, and the last of them isn't a space.
+spec fn ends_prefix(key: Str, end: Int) -> Bool {
+  end == 0 or 0 < end <= key.size and key.is_boundary(end) and key[end - 1] != ' '
+}
+
+// Every prefix of the key has been looked up.
+pub spec fn is_compared(key: Str) -> Bool {
+  every end in 0..=key.size {
+    not ends_prefix(key, end)
+      or any Comparison.look_up(_, typed) returned _ { typed.bytes == key.bytes[..end] }
+  }
+}
+
+// The list has every lookup that differed, and no other.
+spec fn are_the_differences(found: [Answers]) -> Bool {
+  (every Comparison.look_up(_, _) returned answers { not answers.differ() or found.has(answers) })
+    and every listed in found {
+      listed.differ() and any Comparison.look_up(_, _) returned answers { answers == listed }
+    }
+}
 
 pub fn Comparison.new(limit: Limit, scope: Scope) -> Comparison {
   claim result.limit == limit and result.scope == scope
@@ -52,6 +82,8 @@ pub fn Comparison.look_up(edit self, typed: Str) -> Answers {
       text == typed and limit == @limit and rows == result.from_scan
     }
   }
+
+  claim @has_state_of(old self)
 
   from_tree = replacement.suggest(@catalog, typed)
   answers = Answers { typed, from_scan: @scanner.suggest(typed, @limit), from_tree }
@@ -78,7 +110,18 @@ pub fn Comparison.apply(edit self, event: Event) -> List<Answers> {
 }
 
 // Returns the answers that differ, over every prefix of every name and alias so far.
-pub fn Comparison.compare_all(edit self) -> List<Answers> { @compare_prefixes(@keys.keys()) }
+pub fn Comparison.compare_all(edit self) -> List<Answers> {
+  claim @has_state_of(old self)
+  claim if succeeds {
+    is_compared("") and every key in @keys { is_compared(key) }
+  }
+
+  claim if succeeds {
+    are_the_differences(result) and @differences == old @differences + result.size
+  }
+
+  @compare_prefixes(@keys.keys())
+}
 
 // The history's keys show a name that a side has lost, and the catalog's one that it has made up.
 fn Comparison.keys_of(self, event: Event) -> List<Text> {
@@ -89,8 +132,22 @@ fn Comparison.keys_of(self, event: Event) -> List<Text> {
 }
 
 fn Comparison.compare_prefixes(edit self, keys: [Text]) -> List<Answers> {
+  claim @has_state_of(old self)
+  claim if succeeds {
+    is_compared("") and every key in keys { is_compared(key) }
+  }
+
+  claim if succeeds {
+    are_the_differences(result) and @differences == old @differences + result.size
+  }
+
   var differing = List<Answers>()
-  for prefix in prefixes(keys) {
+  texts = prefixes(keys)
+  for at, prefix in texts {
+    invariant every i in 0..at {
+      any Comparison.look_up(_, typed) returned _ { typed == texts[i] }
+    }
+
     answers = @look_up(prefix)
     if answers.differ() { differing.push(answers) }
   }
@@ -101,16 +158,22 @@ fn Comparison.compare_prefixes(edit self, keys: [Text]) -> List<Answers> {
 // Returns each prefix once, in order. One that ends in a space is the same as the one before it
 // once it's normalized, so it's left out.
 fn prefixes(keys: [Text]) -> List<Str> {
+  claim has_prefixes(result, "") and every key in keys { has_prefixes(result, key) }
+
   var found: List<Str> = [""]
   for key in keys {
-    var end = 0
-    for char in key.chars {
-      end += char.utf8_size()
-      if char != ' ' { found.push(key[..end]) }
+    for last, byte in key.bytes {
+      if key.is_boundary(last + 1) and byte != ' ' { found.push(key[..last + 1]) }
     }
   }
 
   found.sort()
   found.dedup()
   found
+}
+
+spec fn has_prefixes(texts: [Str], key: Str) -> Bool {
+  every end in 0..=key.size {
+    not ends_prefix(key, end) or any text in texts { text.bytes == key.bytes[..end] }
+  }
 }
