@@ -1,10 +1,11 @@
 // Gives the older module and the prefix tree the same events, and finds where they disagree.
+import glue
 import ./catalog { Catalog }
 import ./history { Event }
 import ./ranking { Limit }
 import ./replacement
 import ./roster { Roster }
-import ./scanner { Row, Scanner }
+import ./scanner { Row, Scanner, normalized_to }
 
 // What's compared after each event. Every prefix is compared once the history ends, in any case.
 pub type Scope =
@@ -94,6 +95,44 @@ pub fn Comparison.look_up(edit self, typed: Str) -> Answers {
 
 // Returns the answers that differ after the event.
 pub fn Comparison.apply(edit self, event: Event) -> List<Answers> {
+  // Both sides and the roster get this event, once, and nothing else changes them.
+  claim before replacement.apply(entries, given) {
+    given == event and identical(entries, old @catalog)
+  }
+
+  claim before Roster.apply(names, given) { given == event and identical(names, old @roster) }
+  claim before Scanner.apply(_, given) {
+    given == event and replacement.apply returned _ and not Scanner.apply called
+  }
+
+  claim if succeeds {
+    Scanner.apply returned _
+      and (any replacement.apply(entries, _) returned _ { identical(entries, @catalog) })
+      and any Roster.apply(names, _) returned _ { identical(names, @roster) }
+  }
+
+  claim succeeds or replacement.apply failed _ or fails glue.LibraryError
+
+  // A name that's given is kept for good, whatever either side did with it.
+  claim every key in old @keys { @keys.has(key) }
+  claim if succeeds and event is :change(_, :add(name) | :rename(name) | :alias(name)) {
+    any key in @keys { normalized_to(name, key) }
+  }
+
+  claim if succeeds {
+    match @scope {
+      :changed if event is :change(id, _) => every key: Text {
+        if (old @roster).has_key(id, key) or @roster.has_key(id, key) { is_compared(key) }
+      }
+      :changed | :everything => every key in @keys { is_compared(key) }
+      :end => true
+    }
+  }
+
+  claim if succeeds {
+    are_the_differences(result) and @differences == old @differences + result.size
+  }
+
   keys_before = @keys_of(event)
   replacement.apply(edit @catalog, event)  // This goes first, since it refuses a wrong id.
   @scanner.apply(event)
