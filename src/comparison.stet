@@ -22,6 +22,9 @@ pub fn Answers.differ(self) -> Bool {
   @from_scan != @from_tree
 }
 
+// Python raised an exception partway through some prefixes, after these had been found to differ.
+pub data Interrupted { error: glue.LibraryError, differing: List<Answers> }
+
 pub type Comparison {
   pub readonly limit: Limit,
   pub readonly scope: Scope,
@@ -111,7 +114,7 @@ pub fn Comparison.apply(edit self, event: Event) -> List<Answers> {
       and any Roster.apply(names, _) returned _ { identical(names, @roster) }
   }
 
-  claim succeeds or replacement.apply failed _ or fails glue.LibraryError
+  claim succeeds or replacement.apply failed _ or fails glue.LibraryError or fails Interrupted
 
   // A name that's given is kept for good, whatever either side did with it.
   claim every key in old @keys { @keys.has(key) }
@@ -187,7 +190,7 @@ fn Comparison.compare_prefixes(edit self, keys: [Text]) -> List<Answers> {
       any Comparison.look_up(_, typed) returned _ { typed == texts[i] }
     }
 
-    answers = @look_up(prefix)
+    answers = @look_up(prefix) catch error { fail Interrupted { error, differing } }
     if answers.differ() { differing.push(answers) }
   }
 

@@ -6,7 +6,7 @@ import cli
 import glue
 import io
 import system
-import ./comparison { Answers, Comparison, Scope }
+import ./comparison { Answers, Comparison, Interrupted, Scope }
 import ./history
 import ./ranking { Limit }
 import ./report
@@ -28,6 +28,10 @@ Options is cli.Cli {
 
 fn print(text: Str) { Console.print(text.trim_suffix("\n")) }
 
+fn show(place: Str, shown: [Answers]) {
+  for answers in shown { print(report.answers(place, answers)) }
+}
+
 fn play(edit comparison: Comparison, line: history.Line, place: Str) {
   shown: List<Answers> = match line {
     :event(event) => comparison.apply(event)
@@ -35,7 +39,11 @@ fn play(edit comparison: Comparison, line: history.Line, place: Str) {
     :blank => []
   }
 
-  for answers in shown { print(report.answers(place, answers)) }
+  show(place, shown)
+}
+
+fn report_exception(place: Str, error: glue.LibraryError) -> u8 {
+  io.report(3, "suggest-check: {system.unquoted_line(place)}: the old module failed: {error}")
 }
 
 spec fn follows_options(comparison: Comparison) -> Bool {
@@ -58,14 +66,17 @@ fn main() -> u8 {
     })
 
     place = "end"
-    for answers in comparison.compare_all() { print(report.answers(place, answers)) }
+    show(place, comparison.compare_all())
   } catch e {
     at = system.unquoted_line(place)
     return match e {
       io.Error(reason) => io.report(2, "suggest-check: {reason}")
       history.Problem(problem) => io.report(2, "suggest-check: {at}: {problem.message}")
-      glue.LibraryError(error) =>
-        io.report(3, "suggest-check: {at}: the old module failed: {error}")
+      glue.LibraryError(error) => report_exception(place, error)
+      Interrupted(stop) => {
+        show(place, stop.differing)
+        report_exception(place, stop.error)
+      }
     }
   }
 

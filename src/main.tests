@@ -1,6 +1,6 @@
 // These run the real main, with the real Python module, on a simulated machine.
 import system { FakeDisk, FakeEnv, FakeLog, FakeStdout }
-import ./scanner { Legacy }
+import ./scanner { Legacy, Scanner }
 
 with Env = FakeEnv.new(),
   Fs, Disk = FakeDisk.new(),
@@ -83,4 +83,18 @@ test "an exception in Python isn't taken for agreement" {
   Legacy.normalize.answer_next(glue.LibraryError { message: "KeyError" })
   expect run("add 1 A\n") == 3 and Stdout.out == ""
   expect Log.lines == ["suggest-check: line 1: the old module failed: KeyError"]
+}
+
+test "a difference that's found just before an exception in Python is still shown" {
+  (scope, place) = each(("changed", "line 1"), ("end", "end"))
+  Scanner.suggest.answer_next([])
+  Scanner.suggest.answer_next(glue.LibraryError { message: "KeyError" })
+  expect run("add 1 A\n", ["--compare", scope]) == 3
+  expect Log.lines == ["suggest-check: {place}: the old module failed: KeyError"]
+  expect Stdout.out == """
+    {place}: "" differs
+           old module  score  prefix tree  score
+    !  1.  (none)          -  A [1]            0
+
+    """
 }
