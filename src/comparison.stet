@@ -136,6 +136,12 @@ pub fn Comparison.apply(edit self, event: Event) -> List<Answers> {
     are_the_differences(result) and @differences == old @differences + result.size
   }
 
+  claim if fails Interrupted(stop) {
+    are_the_differences(stop.differing)
+  } else {
+    succeeds or Comparison.look_up never called
+  }
+
   keys_before = @keys_of(event)
   replacement.apply(edit @catalog, event)  // This goes first, since it refuses a wrong id.
   @scanner.apply(event)
@@ -162,6 +168,12 @@ pub fn Comparison.compare_all(edit self) -> List<Answers> {
     are_the_differences(result) and @differences == old @differences + result.size
   }
 
+  claim if fails Interrupted(stop) {
+    are_the_differences(stop.differing)
+  } else {
+    succeeds or Comparison.look_up never called
+  }
+
   @compare_prefixes(@keys.keys())
 }
 
@@ -181,6 +193,12 @@ fn Comparison.compare_prefixes(edit self, keys: [Text]) -> List<Answers> {
 
   claim if succeeds {
     are_the_differences(result) and @differences == old @differences + result.size
+  }
+
+  claim if fails Interrupted(stop) {
+    are_the_differences(stop.differing)
+  } else {
+    succeeds or Comparison.look_up never called
   }
 
   var differing = List<Answers>()

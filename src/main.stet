@@ -26,13 +26,31 @@ Options is cli.Cli {
   history as "HISTORY", top as "-n --top N", compare as "--compare"
 }
 
-fn print(text: Str) { Console.print(text.trim_suffix("\n")) }
+fn print(text: Str) {
+  claim Console.print(text.trim_suffix("\n")) called
+
+  Console.print(text.trim_suffix("\n"))
+}
 
 fn show(place: Str, shown: [Answers]) {
+  claim every answers in shown { is_printed(answers) }
+
   for answers in shown { print(report.answers(place, answers)) }
 }
 
 fn play(edit comparison: Comparison, line: history.Line, place: Str) {
+  claim if succeeds and line is :event(given) { Comparison.apply(event: given) returned _ }
+  claim if fails Interrupted(stop) {
+    differences_are_printed(except: stop.differing)
+  } else {
+    differences_are_printed(except: [])
+  }
+
+  claim if succeeds {
+    comparison.differences >= old comparison.differences
+      and has_difference() == (comparison.differences > old comparison.differences)
+  }
+
   shown: List<Answers> = match line {
     :event(event) => comparison.apply(event)
     :typed(text) => [comparison.look_up(text)]
@@ -40,6 +58,33 @@ fn play(edit comparison: Comparison, line: history.Line, place: Str) {
   }
 
   show(place, shown)
+}
+
+// `place` is left saying how far it got, for the message if it fails.
+fn play_history(edit comparison: Comparison, file: cli.File?, edit place: Text) {
+  proved require comparison.differences == 0
+  claim if succeeds { has_difference() == (comparison.differences != 0) }
+  claim if fails Interrupted(stop) {
+    differences_are_printed(except: stop.differing)
+  } else {
+    differences_are_printed(except: [])
+  }
+
+  claim if succeeds { is_played_out() }
+
+  var reader = io.reader_or_stdin(file?.path()), line_number = 0
+  while reader.read_line() is some(line) {
+    invariant comparison.differences >= 0 and has_difference() == (comparison.differences > 0)
+    invariant differences_are_printed(except: [])
+    invariant events_are_applied()
+
+    line_number += 1
+    place = "line {line_number}"
+    play(edit comparison, history.parse_line(line), place)
+  }
+
+  place = "end"
+  show(place, comparison.compare_all())
 }
 
 fn report_exception(place: Str, error: glue.LibraryError) -> u8 {
@@ -52,22 +97,47 @@ spec fn follows_options(comparison: Comparison) -> Bool {
   }
 }
 
+spec fn has_difference() -> Bool {
+  any Comparison.look_up(_, _) returned answers { answers.differ() }
+}
+
+spec fn is_printed(answers: Answers) -> Bool {
+  any report.answers(_, shown) returned text {
+    shown == answers and any print(printed) returned _ { printed == text }
+  }
+}
+
+// Each lookup that differed has been printed since, apart from the listed ones.
+spec fn differences_are_printed(except: [Answers]) -> Bool {
+  after Comparison.look_up(_, _) returned answers {
+    not answers.differ() or except.has(answers) or is_printed(answers)
+  }
+}
+
+spec fn events_are_applied() -> Bool {
+  after history.parse_line(_) returned :event(parsed) { Comparison.apply(event: parsed) returned _ }
+}
+
+spec fn is_played_out() -> Bool {
+  events_are_applied()
+    and after Comparison.apply(_, _) returned _ { Comparison.compare_all returned _ }
+}
+
 fn main() -> u8 {
   claim before Comparison.look_up(used, _) { follows_options(used) }
   claim before Comparison.apply(used, _) { follows_options(used) }
 
-  options = cli.read<Options>("suggest-check") catch e { return cli.report(e) }
-  var comparison = Comparison.new(options.top, options.compare), line_number = 0, place = ""
-  {
-    io.reader_or_stdin(options.history?.path()).each_line(line => {
-      line_number += 1
-      place = "line {line_number}"
-      play(edit comparison, history.parse_line(line), place)
-    })
+  // Each lookup that differs is printed, however the run ends, and then the run doesn't pass.
+  claim differences_are_printed(except: [])
+  claim if result == 0 { not has_difference() }
+  claim if result == 1 { has_difference() }
 
-    place = "end"
-    show(place, comparison.compare_all())
-  } catch e {
+  // A run only passes if each event was applied, and everything was compared after the last one.
+  claim if result == 0 { is_played_out() }
+
+  options = cli.read<Options>("suggest-check") catch e { return cli.report(e) }
+  var comparison = Comparison.new(options.top, options.compare), place = ""
+  play_history(edit comparison, options.history, edit place) catch e {
     at = system.unquoted_line(place)
     return match e {
       io.Error(reason) => io.report(2, "suggest-check: {reason}")

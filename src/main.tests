@@ -66,6 +66,23 @@ test "the end is compared whatever the scope" {
   expect Stdout.out.contains("end: \"b\" differs\n")
 }
 
+test "a difference in typed text alone fails the run" {
+  Scanner.suggest.answer_next([])
+  expect run("add 1 A\ntype a\n", ["--compare", "end"]) == 1
+  expect Stdout.out == """
+    line 2: "a" differs
+           old module  score  prefix tree  score
+    !  1.  (none)          -  A [1]            0
+    1 event, 3 lookups compared, 1 difference
+
+    """
+}
+
+test "a byte-order mark, CR LF and an unended last line lose no event" {
+  expect run("\u{feff}add 1 A\r\npick 1\r\nage", ["--compare", "end"]) == 0
+  expect Stdout.out == "3 events, 2 lookups compared, no differences\n"
+}
+
 test "an empty history has no differences" {
   expect run("") == 0 and Stdout.out == "0 events, 1 lookup compared, no differences\n"
 }
