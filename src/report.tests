@@ -28,6 +28,34 @@ test "answers that differ are shown side by side, with their scores" {
     """
 }
 
+type Digit = Int where 0 <= it <= 1
+type FewRows = List<(Digit, Digit, Digit)> where it.size <= 4
+
+fn rows_of(digits: FewRows) -> List<Row> {
+  digits.map(((id, name, score)) => row("id{id}", "Name{name}", score))
+}
+
+fn words_at(rows: [Row], at: Int) -> Text {
+  if at < rows.size { "{rows[at].name} [{rows[at].id}] {rows[at].score}" } else { "(none) -" }
+}
+
+test "a difference shows every row of both sides, and marks just the ranks that differ" (
+  scan: FewRows,
+  tree: FewRows,
+) {
+  found = Answers { typed: "n", from_scan: rows_of(scan), from_tree: rows_of(tree) }
+  text = answers("end", found)
+  lines = text.lines().map(line => line.words().list().join(" "))
+  expect (lines[0] == "end: \"n\" differs") == (scan != tree)
+  if scan == tree { return }
+
+  expect lines.size == 2 + max(scan.size, tree.size)
+  for at, line in lines[2..] {
+    mark = if scan.get(at) == tree.get(at) { "" } else { "! " }
+    expect line == "{mark}{at + 1}. {words_at(found.from_scan, at)} {words_at(found.from_tree, at)}"
+  }
+}
+
 test "a history can't send escapes to the terminal" {
   text = answers("end", agreed(each("\u{1b}[2J", "\u{9b}2J"), [row("\u{1b}", "\u{1b}[2J", 0)]))
   expect not text.contains("\u{1b}") and not text.contains("\u{9b}")
