@@ -51,7 +51,7 @@ spec fn ends_prefix(key: Str, end: Int) -> Bool {
 }
 
 // Every prefix of the key has been looked up.
-pub spec fn is_compared(key: Str) -> Bool {
+spec fn is_compared(key: Str) -> Bool {
   every end in 0..=key.size {
     not ends_prefix(key, end)
       or any Comparison.look_up(_, typed) returned _ { typed.bytes == key.bytes[..end] }
@@ -114,6 +114,7 @@ pub fn Comparison.apply(edit self, event: Event) -> List<Answers> {
       and any Roster.apply(names, _) returned _ { identical(names, @roster) }
   }
 
+  claim before Comparison.look_up(_, _) { Scanner.apply returned _ }
   claim succeeds or replacement.apply failed _ or fails glue.LibraryError or fails Interrupted
 
   // A name that's given is kept for good, whatever either side did with it.
@@ -122,6 +123,7 @@ pub fn Comparison.apply(edit self, event: Event) -> List<Answers> {
     any key in @keys { normalized_to(name, key) }
   }
 
+  // All that the scope promises is compared.
   claim if succeeds {
     match @scope {
       :changed if event is :change(id, _) => every key: Text {

@@ -124,6 +124,8 @@ spec fn is_played_out() -> Bool {
 }
 
 fn main() -> u8 {
+  // One comparison, set up as the options say, gets the whole history.
+  claim Comparison.new.calls.size <= 1
   claim before Comparison.look_up(used, _) { follows_options(used) }
   claim before Comparison.apply(used, _) { follows_options(used) }
 
