@@ -14,12 +14,14 @@ The spec is a brief, and the older module had to be written here, so these were 
 3. An entry appears only once, however many of its aliases match.
 4. I only see entries that match what I typed, with their current name and score, and never a hidden or deleted one.
 5. Text is normalized exactly as the older module does it.
-6. If the two disagree on a prefix, I'm shown it with both sides' scores, and the run doesn't pass.
+6. If the two disagree on a prefix, I'm shown it with both sides' scores, and the run doesn't pass. Every prefix of every name and alias in the history is compared, even if one side has lost that name.
+7. A valid event is accepted, and does only what README.md says. A change to one entry leaves the others alone.
 
 ## Other rules
 - A hidden entry can still be picked, renamed and given aliases, and its score ages.
 - Two entries may have the same name. An id may be used again once it's deleted, and then starts afresh.
 - An unknown id, or adding one that's in use, stops the run at that line with no verdict.
+- An exception in Python also stops the run with no verdict, after the differences found so far are shown.
 - Hiding a hidden entry, showing a visible one, repeating an alias and removing one that isn't there do nothing. Aliases are compared in their normalized form.
 - Typed text with no letters or digits matches every entry. A space at its end is ignored.
 - A difference is reported, and counted, each time that its prefix is compared.

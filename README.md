@@ -53,19 +53,43 @@ An entry matches if its name or an alias starts with the typed text. Both sides 
 - `everything`: every prefix, which suits a short history.
 - `end`: nothing, which suits a long one, but misses a difference that goes away again.
 
-Each lookup costs the Python module a full scan, and that sets the pace. A history of 1,000 entries and 5,000 more events took 45 seconds by default. One of 5,000 entries and 50,000 events took 100 seconds with `--compare end`.
+The names come from the history itself, so one that either side loses is still compared. Text that starts no name or alias is only compared by a `type` line.
+
+Each lookup costs the Python module a full scan, and that sets the pace. A history of 1,000 entries and 5,000 more events took 45 seconds by default. One of 5,000 entries and 50,000 events took 100 seconds with `--compare end`. Names have no size limit, but the time grows with the square of a name's length, and a name of a megabyte overflows the stack.
 
 ## What's proved
-For any entries, however they have been added, changed, aged and deleted, the tree's suggestions for a normalized prefix keep these rules (`Catalog.suggest` in src/catalog.stet):
+The proofs hold whatever Python answers, and "normalized" means what its function returned for that text. They say nothing about a run that panics or is killed.
 
-- They come highest score first, and equal scores come in order of normalized name.
+**The tree's suggestions** (`replacement.suggest`, `Comparison.look_up`). For any entries and any typed text, the rows that are compared keep these rules, where N is `--top`:
+
+- They come highest score first, and equal scores go by normalized name, then name, then id.
 - No entry appears twice.
-- Each is a matching entry that's neither hidden nor deleted, with its current name and score.
+- Each is an entry that matches the normalized text and is neither hidden nor deleted, with its current name and score.
 - There are at most N, and a visible match is only left out if N better ones are shown. So hiding an entry brings up the next best at once.
 
-It's also proved that `hide` hides the entry, that `delete` removes it, and that a refused event changes no entry.
+**Events, on the tree's side** (`replacement.apply`):
+
+- Each does just what the table above says, including the 100 points and the rounding, and a change to one entry leaves the others alone.
+- An event is refused exactly when its id is unknown, or for `add`, in use. It then changes nothing. Any other is accepted, unless Python fails to normalize its name.
+
+**The comparison** (src/comparison.stet, src/roster.stet):
+
+- Both sides are given each accepted event once, and are asked about the same text with the same N.
+- Every name and alias that an event gives is remembered, and all the prefixes that "What's compared" lists are looked up. Those are prefixes of the normalized name, apart from any that ends in a space.
+- Two answers count as different unless they have the same ids, names and scores in the same order.
+
+**The verdict** (`main`):
+
+- A report is printed for every lookup that differs, even if a mistake in the history or an exception in Python then stops the run.
+- The exit code is never 0 if a lookup differed, and is only 1 if one did.
+- It's only 0 if every event that was parsed was applied, and every prefix was compared after the last of them.
 
 ## What's only tested
-- The Python module and its normalization, and that the two sides agree. Generated histories compare them on every prefix after every event.
-- What the other events do to an entry, including the points for a pick and the halving.
-- Reading the history, choosing the prefixes to compare, the report and the exit code.
+- The Python module, and the glue that calls it. Generated histories compare the two sides on every prefix after every event, and check both against a plain model (src/model.tests), so a slip that's made in both is caught too. test/long_histories.py checks the built program against a model of its own, with thousands of entries.
+- Python's normalization, and that it leaves a prefix of a normalized name as it is, but for a space at its end. The comparison relies on that to reach each branch of the tree.
+- Reading the options, and reading and parsing every line of the history.
+- The text of a report, including that it has both sides' scores, and the closing summary.
+- That a run with no mistakes and no differences exits with 0, and the codes 2 and 3.
+
+## What's checked at run time
+`--top` has to be at least 1. A score or a count that outgrew 64 bits would end the run with a panic.
