@@ -82,12 +82,12 @@ The proofs hold whatever Python answers, and "normalized" means what its functio
 
 - A report is printed for every lookup that differs, even if a mistake in the history or an exception in Python then stops the run.
 - The exit code is never 0 if a lookup differed, and is only 1 if one did.
-- It's only 0 if every event that was parsed was applied, and every prefix was compared after the last of them.
+- Apart from `--help`, it's only 0 if the input was read to its end, each line was parsed, each event was applied, and every prefix was then compared.
 
 ## What's only tested
 - The Python module, and the glue that calls it. Generated histories compare the two sides on every prefix after every event, and check both against a plain model (src/model.tests), so a slip that's made in both is caught too. test/long_histories.py checks the built program against a model of its own, with thousands of entries.
 - Python's normalization, and that it leaves a prefix of a normalized name as it is, but for a space at its end. The comparison relies on that to reach each branch of the tree.
-- Reading the options, and reading and parsing every line of the history.
+- Reading the options, opening the right file, and what each line is parsed as.
 - The text of a report, including that it has both sides' scores, and the closing summary.
 - That a run with no mistakes and no differences exits with 0, and the codes 2 and 3.
 

@@ -76,7 +76,7 @@ fn play_history(edit comparison: Comparison, file: cli.File?, edit place: Text) 
   while reader.read_line() is some(line) {
     invariant comparison.differences >= 0 and has_difference() == (comparison.differences > 0)
     invariant differences_are_printed(except: [])
-    invariant events_are_applied()
+    invariant lines_are_parsed() and events_are_applied()
 
     line_number += 1
     place = "line {line_number}"
@@ -114,12 +114,19 @@ spec fn differences_are_printed(except: [Answers]) -> Bool {
   }
 }
 
+spec fn lines_are_parsed() -> Bool {
+  after io.Reader.read_line(_, _) returned some(line) { history.parse_line(line) returned _ }
+}
+
 spec fn events_are_applied() -> Bool {
   after history.parse_line(_) returned :event(parsed) { Comparison.apply(event: parsed) returned _ }
 }
 
 spec fn is_played_out() -> Bool {
-  events_are_applied()
+  (io.Reader.read_line returned none)
+    and lines_are_parsed()
+    and events_are_applied()
+    and (Comparison.compare_all returned _)
     and after Comparison.apply(_, _) returned _ { Comparison.compare_all returned _ }
 }
 
@@ -134,8 +141,9 @@ fn main() -> u8 {
   claim if result == 0 { not has_difference() }
   claim if result == 1 { has_difference() }
 
-  // A run only passes if each event was applied, and everything was compared after the last one.
-  claim if result == 0 { is_played_out() }
+  // A run only passes if the whole history was played, and then everything was compared. Reading
+  // the options "fails" for --help, which exits with 0 too.
+  claim if result == 0 { cli.read failed _ or is_played_out() }
 
   options = cli.read<Options>("suggest-check") catch e { return cli.report(e) }
   var comparison = Comparison.new(options.top, options.compare), place = ""
