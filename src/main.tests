@@ -83,6 +83,11 @@ test "a byte-order mark, CR LF and an unended last line lose no event" {
   expect Stdout.out == "3 events, 2 lookups compared, no differences\n"
 }
 
+test "a history whose lines end in CR alone isn't taken for one long comment" {
+  expect run("# Monday\radd 1 A\rpick 1\r") == 2 and Stdout.out == ""
+  expect Log.lines == ["suggest-check: line 1: lines have to end with LF or CR LF"]
+}
+
 test "an empty history has no differences" {
   expect run("") == 0 and Stdout.out == "0 events, 1 lookup compared, no differences\n"
 }
