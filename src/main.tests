@@ -88,6 +88,18 @@ test "a history whose lines end in CR alone isn't taken for one long comment" {
   expect Log.lines == ["suggest-check: line 1: lines have to end with LF or CR LF"]
 }
 
+test "whatever breaks its lines, a history is played in full or refused" {
+  // These are all of Unicode's line breaks, after each kind of line that ends in free text.
+  ending = each("\n", "\r\n", "\r", "\u{b}", "\u{c}", "\u{85}", "\u{2028}", "\u{2029}")
+  line = each("# B", "type B", "add 2 B", "rename 1 B", "alias 1 B", "unalias 1 B")
+  code = run("add 1 A\n{line}{ending}pick 1\ntype\n")
+  if ending.ends_with("\n") {
+    expect code == 0 and Stdout.out.contains("[1]  100\n")
+  } else {
+    expect code == 2 and Stdout.out == ""
+  }
+}
+
 test "an empty history has no differences" {
   expect run("") == 0 and Stdout.out == "0 events, 1 lookup compared, no differences\n"
 }
