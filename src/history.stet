@@ -16,6 +16,7 @@ pub type Line = event(Event) | typed(Text) | blank
 
 pub table Problem | message: LogLine {
   not_utf8        | "the line isn't UTF-8"
+  line_break      | "lines have to end with LF or CR LF"
   unknown_verb    | "expected add, pick, rename, alias, unalias, hide, show, delete, age or type"
   no_id           | "expected an id"
   no_name         | "expected a name after the id"
@@ -26,9 +27,14 @@ pub table Problem | message: LogLine {
 
 const spaces = ascii_set(" \t")
 
+// The reader doesn't end a line at these, so what follows one would be lost in a name or a comment.
+const other_line_breaks: List<Text> = ["\r", "\u{b}", "\u{c}", "\u{85}", "\u{2028}", "\u{2029}"]
+
 pub fn parse_line(bytes: [u8]) -> Line {
-  text = bytes.utf8() else fail Problem.not_utf8
-  (verb, rest) = first_word(text.trim())
+  text = bytes.trim().utf8() else fail Problem.not_utf8
+  if other_line_breaks.any(ending => text.contains(ending)) { fail Problem.line_break }
+
+  (verb, rest) = first_word(text)
   if verb.is_empty() or verb.starts_with("#") { return :blank }
   if verb == "type" { return :typed(rest) }
   if verb == "age" {

@@ -6,7 +6,7 @@ expect parse_line("pick q1") == :event(:change("q1", :pick))
 expect parse_line("hide q1") == :event(:change("q1", :hide))
 expect parse_line("show q1") == :event(:change("q1", :show))
 expect parse_line("delete q1") == :event(:change("q1", :delete))
-expect parse_line("age") == :event(:age)
+expect parse_line(each("age", "age\r", "\u{c}age")) == :event(:age)
 expect parse_line("type annual re") == :typed("annual re")
 expect parse_line("type") == :typed("")
 expect parse_line(each("", " \t", "# Monday", "#pick q1")) == :blank
