@@ -1,0 +1,39 @@
+#!/usr/bin/env python3
+"""Runs a copy of the built program with faults planted in its Python module.
+
+A fake can't show what becomes of a fault on its way through the glue."""
+
+import os
+import shutil
+import subprocess
+from pathlib import Path
+
+SOURCE = (Path(__file__).parent / "../legacy/autocomplete.py").read_text("utf-8")
+HISTORY = "add 1 A\nadd 2 B\npick 2\nage\nage\nage\n"
+
+program = Path(shutil.copy(os.environ["PROGRAM"], ".")).resolve()
+foreign = Path(shutil.copytree(f"{os.environ['PROGRAM']}.foreign", f"{program}.foreign"))
+[module] = foreign.glob("*/project/autocomplete.py")
+
+
+def run(*edits):
+    """Plays the history, with each pair's first text replaced by its second in the module."""
+    source = SOURCE
+    for right, wrong in edits:
+        assert source.count(right) == 1, right
+        source = source.replace(right, wrong)
+    module.write_text(source, "utf-8")
+    shutil.rmtree(module.parent / "__pycache__", ignore_errors=True)
+    command = [program, "--compare", "end"]
+    return subprocess.run(command, input=HISTORY, capture_output=True, encoding="utf-8")
+
+
+assert run().returncode == 0
+
+rounded_up = run(("score //= 2", "score -= entry.score // 2"))
+assert rounded_up.returncode == 1, rounded_up
+assert "!  1.  B [2]          13  B [2]           12\n" in rounded_up.stdout, rounded_up
+
+unstarted = run(("self.entries = {}", "raise ValueError('no index')"))
+assert (unstarted.returncode, unstarted.stdout) == (3, ""), unstarted
+assert 'start: the old module failed: "ValueError: no index"' in unstarted.stderr, unstarted
