@@ -4,12 +4,14 @@
 A fake can't show what becomes of a fault on its way through the glue."""
 
 import os
+import re
 import shutil
 import subprocess
 from pathlib import Path
 
 SOURCE = (Path(__file__).parent / "../legacy/autocomplete.py").read_text("utf-8")
-HISTORY = "add 1 A\nadd 2 B\npick 2\nage\nage\nage\n"
+EVERY_CHANGE = "add 1 A\npick 1\nrename 1 B\nalias 1 A\nunalias 1 A\nhide 1\nshow 1\ndelete 1\n"
+HISTORY = EVERY_CHANGE + "add 1 A\nadd 2 B\npick 2\nage\nage\nage\n"
 
 program = Path(shutil.copy(os.environ["PROGRAM"], ".")).resolve()
 foreign = Path(shutil.copytree(f"{os.environ['PROGRAM']}.foreign", f"{program}.foreign"))
@@ -37,3 +39,12 @@ assert "!  1.  B [2]          13  B [2]           12\n" in rounded_up.stdout, ro
 unstarted = run(("self.entries = {}", "raise ValueError('no index')"))
 assert (unstarted.returncode, unstarted.stdout) == (3, ""), unstarted
 assert 'start: the old module failed: "ValueError: no index"' in unstarted.stderr, unstarted
+
+# Whichever function raises, and whatever it raises, the run stops with a message and no verdict.
+functions = re.findall(r"^(( *)def .*:\n)", SOURCE, re.MULTILINE)
+assert functions
+for heading, indent in functions:
+    for exception in ["ValueError", "SystemExit"]:
+        stopped = run((heading, f"{heading}{indent}    raise {exception}(0)\n"))
+        assert (stopped.returncode, stopped.stdout) == (3, ""), (heading, exception, stopped)
+        assert re.search(f"the old module failed: .*{exception}", stopped.stderr), stopped
