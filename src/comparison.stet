@@ -67,8 +67,12 @@ spec fn are_the_differences(found: [Answers]) -> Bool {
 }
 
 pub fn Comparison.new(limit: Limit, scope: Scope) -> Comparison {
-  claim result.limit == limit and result.scope == scope
-  claim result.catalog.entries.is_empty() and result.differences == 0
+  claim if succeeds { result.limit == limit and result.scope == scope }
+  claim if succeeds {
+    result.catalog.entries.is_empty() and result.differences == 0
+  }
+
+  claim succeeds or Scanner.new failed _
 
   Comparison { limit, scope, catalog: Catalog.new(limit), scanner: Scanner.new() }
 }

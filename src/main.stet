@@ -146,7 +146,11 @@ fn main() -> u8 {
   claim if result == 0 { cli.read failed _ or is_played_out() }
 
   options = cli.read<Options>("suggest-check") catch e { return cli.report(e) }
-  var comparison = Comparison.new(options.top, options.compare), place = ""
+  var comparison = Comparison.new(options.top, options.compare) catch error {
+    return report_exception("start", error)
+  }
+
+  var place = ""
   play_history(edit comparison, options.history, edit place) catch e {
     at = system.unquoted_line(place)
     return match e {

@@ -1,9 +1,27 @@
 """Passes the calls of scanner.stet on to the older module, and decides nothing itself."""
 
+import functools
+
 import autocomplete
 from stet import Change, Event, Row
 
 
+def reported(function):
+    """Stet can only catch an Exception, so this turns anything else, like SystemExit, into one."""
+
+    @functools.wraps(function)
+    def call(*args):
+        try:
+            return function(*args)
+        except Exception:
+            raise
+        except BaseException as error:
+            raise RuntimeError(repr(error)) from error
+
+    return call
+
+
+@reported
 def normalize(text):
     return autocomplete.normalize(text)
 
@@ -13,9 +31,11 @@ class Scanner:
         self.old = autocomplete.Autocomplete()
 
     @staticmethod
+    @reported
     def new():
         return Scanner()
 
+    @reported
     def apply(self, event):
         match event:
             case Event.age:
@@ -39,5 +59,6 @@ class Scanner:
             case _:
                 raise NotImplementedError(event)
 
+    @reported
     def suggest(self, typed, limit):
         return [Row(entry.id, entry.name, entry.score) for entry in self.old.suggest(typed, limit)]

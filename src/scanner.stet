@@ -11,7 +11,7 @@ pub foreign type Scanner
 pub port Legacy {
   // The tree uses this too, since a copy in Stet would drift from Python's Unicode tables.
   normalize(text: Str) readonly -> Text fails glue.LibraryError
-  Scanner.new() -> Scanner
+  Scanner.new() -> Scanner fails glue.LibraryError
   Scanner.apply(edit self, event: Event) fails glue.LibraryError
   Scanner.suggest(self, typed: Str, limit: Int) readonly -> List<Row> fails glue.LibraryError
 }
