@@ -48,3 +48,18 @@ for heading, indent in functions:
         stopped = run((heading, f"{heading}{indent}    raise {exception}(0)\n"))
         assert (stopped.returncode, stopped.stdout) == (3, ""), (heading, exception, stopped)
         assert re.search(f"the old module failed: .*{exception}", stopped.stderr), stopped
+
+
+def check_late_fault(*edit, shown):
+    """The edit spoils the last lookup, which is of "b". The earlier ones are made to differ."""
+    stopped = run(("self.score = 0", "self.score = 8"), edit)
+    assert re.findall('end: "(.*)" differs', stopped.stdout) == ["", "a"], (edit, stopped)
+    assert stopped.returncode == 3 and shown in stopped.stderr, (edit, stopped)
+
+
+def check_field(field, value, shown):
+    spoil = f"if typed == 'b': self.entries['2'].{field} = {value}"
+    check_late_fault("matches = []", f"matches = []\n        {spoil}", shown=shown)
+
+
+check_field("score", "12.5", shown="12.5")
