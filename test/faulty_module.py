@@ -63,3 +63,12 @@ def check_field(field, value, shown):
 
 
 check_field("score", "12.5", shown="12.5")
+
+# No value that doesn't fit the port's types may cost a difference, wherever it's returned.
+for value in [12.0, 2**63, -(2**63) - 1, True]:
+    check_field("score", ascii(value), shown=ascii(value))
+for value, shown in [(None, "None"), (77, "77"), (b"raw", "raw"), ("\ud800", "ud800")]:
+    check_field("id", ascii(value), shown)
+    check_field("name", ascii(value), shown)
+    check_late_fault("folded = ", f"if text == 'b': return {value!a}\n    folded = ", shown=shown)
+    check_late_fault("folded = ", f"assert text != 'b', {value!a}\n    folded = ", shown="Assert")
