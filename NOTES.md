@@ -21,7 +21,7 @@ The spec is a brief, and the older module had to be written here, so these were 
 - A hidden entry can still be picked, renamed and given aliases, and its score ages.
 - Two entries may have the same name. An id may be used again once it's deleted, and then starts afresh.
 - An unknown id, or adding one that's in use, stops the run at that line with no verdict.
-- An exception in Python also stops the run with no verdict, after the differences found so far are shown.
+- An exception in Python, or an answer of the wrong type, also stops the run with no verdict, after the differences found so far are shown.
 - Hiding a hidden entry, showing a visible one, repeating an alias and removing one that isn't there do nothing. Aliases are compared in their normalized form.
 - Typed text with no letters or digits matches every entry. A space at its end is ignored.
 - A difference is reported, and counted, each time that its prefix is compared.

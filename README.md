@@ -28,7 +28,7 @@ line 6: "re" differs
    2.  Review [2]      0  Review [2]       0
 ```
 
-It exits with 0 if the two agree, 1 if they differ, 2 for a mistake in the history or the options, and 3 if the Python module raises an exception.
+It exits with 0 if the two agree, 1 if they differ, 2 for a mistake in the history or the options, and 3 if the Python module raises an exception or returns something that can't be compared, such as a score of 12.5.
 
 ## A history
 The history is a UTF-8 file, or standard input. Its lines end with LF or CR LF, and any other line break inside one is refused. An ID is one word, and a NAME is the rest of the line. Blank lines and lines that start with `#` are skipped.

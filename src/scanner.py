@@ -21,9 +21,23 @@ def reported(function):
     return call
 
 
+# A result that doesn't fit its Stet type would be a panic there, so these two raise first.
+def checked_text(value):
+    if not isinstance(value, str):
+        raise TypeError(f"{value!r} isn't text")
+    value.encode("utf-8")  # This refuses a lone surrogate.
+    return value
+
+
+def checked_row(entry):
+    if type(entry.score) is not int or not -(2**63) <= entry.score < 2**63:
+        raise ValueError(f"entry {entry.id!r} scores {entry.score!r}, which isn't a 64-bit integer")
+    return Row(checked_text(entry.id), checked_text(entry.name), entry.score)
+
+
 @reported
 def normalize(text):
-    return autocomplete.normalize(text)
+    return checked_text(autocomplete.normalize(text))
 
 
 class Scanner:
@@ -61,4 +75,4 @@ class Scanner:
 
     @reported
     def suggest(self, typed, limit):
-        return [Row(entry.id, entry.name, entry.score) for entry in self.old.suggest(typed, limit)]
+        return [checked_row(entry) for entry in self.old.suggest(typed, limit)]
