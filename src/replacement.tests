@@ -17,6 +17,10 @@ fn shown(events: Str, typed: Str) -> Text {
 expect shown("add 1 Fig; add 2 éclair; add 3 Grape", "") == "éclair=0 Fig=0"
 expect shown("add 1 Éclair", " ECL") == "Éclair=0"
 
+// Keyboards follow an emoji with the invisible mark U+FE0F.
+expect shown("add 1 ⭐\u{fe0f} Favorites", "fav") == "⭐\u{fe0f} Favorites=0"
+expect shown("add 1 A", "❤\u{fe0f}") == "A=0"
+
 // A recent pick outweighs older ones.
 expect shown("add 1 A; add 2 B; pick 1; pick 1; pick 1; age; age; pick 2", "") == "B=100 A=75"
 
