@@ -1,4 +1,5 @@
 // These call the real Python module.
+import unicode
 
 expect Legacy.normalize("  Café   REPORT ") == "cafe report"
 expect Legacy.normalize("Cafe\u{301}") == "cafe"
@@ -7,6 +8,19 @@ expect Legacy.normalize("O'Brien’s Straße") == "obriens strasse"
 expect Legacy.normalize("Oﬃce™ ２") == "officetm 2"
 expect Legacy.normalize("会議 Отчёт") == "会議 отчет"
 expect Legacy.normalize("?!") == ""
+
+// These marks are vowels, and belong to their words.
+expect Legacy.normalize("किताब วัน") == "किताब วัน"
+
+test "no mark makes or starts a word without a letter or a digit" {
+  for point in 0..0x110000 {
+    mark = Char.of(u32(point)) else continue
+    if not unicode.category(mark).label.starts_with("M") { continue }
+    if mark == '\u{345}' { continue }  // Case folding turns this one into the letter iota.
+
+    expect Legacy.normalize("{mark} ⭐{mark}{mark} a -{mark}b") == "a b"
+  }
+}
 
 type ShortText = Text where it.size <= 64
 
