@@ -2,9 +2,14 @@
 
 import heapq
 import unicodedata
+from itertools import dropwhile
 
 PICK_POINTS = 100
 APOSTROPHES = "'\u2019"
+
+
+def is_mark(char):
+    return unicodedata.category(char)[0] == "M"
 
 
 def normalize(text):
@@ -13,7 +18,9 @@ def normalize(text):
     folded = unicodedata.normalize("NFKD", text).casefold()
     kept = (c for c in folded if c not in APOSTROPHES and not unicodedata.combining(c))
     spaced = "".join(c if unicodedata.category(c)[0] in "LMN" else " " for c in kept)
-    return " ".join(spaced.split())
+    # A mark that's left at the start of a word belonged to a symbol, such as an emoji.
+    words = ("".join(dropwhile(is_mark, word)) for word in spaced.split())
+    return " ".join(word for word in words if word)
 
 
 class Entry:
