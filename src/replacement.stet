@@ -23,7 +23,7 @@ pub fn apply(edit catalog: Catalog, event: Event) {
     == (event is :change(id, change)
       and change is not :add(_)
       and not (old catalog).entries.has(id))
-  claim succeeds or fails Problem or Legacy.normalize failed _
+  claim succeeds or fails Problem.id_in_use or fails Problem.unknown_id or Legacy.normalize failed _
 
   claim if succeeds and event is :change(id, change) {
     has_effect(id, change, (old catalog).entries.get(id), catalog.entries.get(id))
