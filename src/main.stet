@@ -136,6 +136,17 @@ fn main() -> u8 {
   claim before Comparison.look_up(used, _) { follows_options(used) }
   claim before Comparison.apply(used, _) { follows_options(used) }
 
+  // No line or event is made up, or played twice. Both sides would agree on such a history.
+  claim before history.parse_line(given) {
+    (last io.Reader.read_line returned some(line) and line == given)
+      and after history.parse_line(_) returned _ { io.Reader.read_line returned _ }
+  }
+
+  claim before Comparison.apply(_, given) {
+    (last history.parse_line returned :event(parsed) and parsed == given)
+      and after Comparison.apply(_, _) returned _ { history.parse_line returned _ }
+  }
+
   // Each lookup that differs is printed, however the run ends, and then the run doesn't pass.
   claim differences_are_printed(except: [])
   claim if result == 0 { not has_difference() }
