@@ -40,6 +40,7 @@ fn show(place: Str, shown: [Answers]) {
 
 fn play(edit comparison: Comparison, line: history.Line, place: Str) {
   claim if succeeds and line is :event(given) { Comparison.apply(event: given) returned _ }
+  claim if succeeds and line is :typed(text) { is_answered(text) }
   claim if fails Interrupted(stop) {
     differences_are_printed(except: stop.differing)
   } else {
@@ -76,7 +77,7 @@ fn play_history(edit comparison: Comparison, file: cli.File?, edit place: Text) 
   while reader.read_line() is some(line) {
     invariant comparison.differences >= 0 and has_difference() == (comparison.differences > 0)
     invariant differences_are_printed(except: [])
-    invariant lines_are_parsed() and events_are_applied()
+    invariant lines_are_parsed() and events_are_applied() and typing_is_answered()
 
     line_number += 1
     place = "line {line_number}"
@@ -122,10 +123,19 @@ spec fn events_are_applied() -> Bool {
   after history.parse_line(_) returned :event(parsed) { Comparison.apply(event: parsed) returned _ }
 }
 
+spec fn is_answered(text: Str) -> Bool {
+  any Comparison.look_up(_, typed) returned answers { typed == text and is_printed(answers) }
+}
+
+spec fn typing_is_answered() -> Bool {
+  after history.parse_line(_) returned :typed(text) { is_answered(text) }
+}
+
 spec fn is_played_out() -> Bool {
   (io.Reader.read_line returned none)
     and lines_are_parsed()
     and events_are_applied()
+    and typing_is_answered()
     and (Comparison.compare_all returned _)
     and after Comparison.apply(_, _) returned _ { Comparison.compare_all returned _ }
 }
