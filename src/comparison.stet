@@ -5,7 +5,7 @@ import ./history { Event }
 import ./ranking { Limit }
 import ./replacement
 import ./roster { Roster }
-import ./scanner { Row, Scanner, normalized_to }
+import ./scanner { Row, Scanner, normalized_to, python_failed }
 
 // What's compared after each event. Every prefix is compared once the history ends, in any case.
 pub type Scope =
@@ -72,7 +72,7 @@ pub fn Comparison.new(limit: Limit, scope: Scope) -> Comparison {
     result.catalog.entries.is_empty() and result.differences == 0
   }
 
-  claim succeeds or Scanner.new failed _
+  claim fails == python_failed()
 
   Comparison { limit, scope, catalog: Catalog.new(limit), scanner: Scanner.new() }
 }
@@ -92,6 +92,7 @@ pub fn Comparison.look_up(edit self, typed: Str) -> Answers {
   }
 
   claim @has_state_of(old self)
+  claim fails == python_failed()
 
   from_tree = replacement.suggest(@catalog, typed)
   answers = Answers { typed, from_scan: @scanner.suggest(typed, @limit), from_tree }
@@ -119,7 +120,8 @@ pub fn Comparison.apply(edit self, event: Event) -> List<Answers> {
   }
 
   claim before Comparison.look_up(_, _) { Scanner.apply returned _ }
-  claim succeeds or replacement.apply failed _ or fails glue.LibraryError or fails Interrupted
+  claim python_failed() == (fails glue.LibraryError or fails Interrupted)
+  claim fails == (python_failed() or replacement.apply failed _)
 
   // A name that's given is kept for good, whatever either side did with it.
   claim every key in old @keys { @keys.has(key) }
@@ -155,6 +157,10 @@ pub fn Comparison.apply(edit self, event: Event) -> List<Answers> {
   @events += 1
 
   keys_after = @keys_of(event)
+  prove if event is :change(_, :add(name) | :rename(name) | :alias(name)) {
+    any key in keys_after { normalized_to(name, key) }
+  }
+
   @keys.extend(keys_after)
   match @scope {
     :changed if event is :change(_, _) => @compare_prefixes(keys_before + keys_after)
@@ -166,6 +172,7 @@ pub fn Comparison.apply(edit self, event: Event) -> List<Answers> {
 // Returns the answers that differ, over every prefix of every name and alias so far.
 pub fn Comparison.compare_all(edit self) -> List<Answers> {
   claim @has_state_of(old self)
+  claim fails == python_failed()
   claim if succeeds {
     is_compared("") and every key in @keys { is_compared(key) }
   }
@@ -185,6 +192,12 @@ pub fn Comparison.compare_all(edit self) -> List<Answers> {
 
 // The history's keys show a name that a side has lost, and the catalog's one that it has made up.
 fn Comparison.keys_of(self, event: Event) -> List<Text> {
+  claim if event is :change(id, _) {
+    every key: Text {
+      if @roster.has_key(id, key) { result.has(key) }
+    }
+  }
+
   :change(id, _) = event else return []
   var keys = @roster.keys_of(id)
   if @catalog.entries.get(id) is some(entry) { keys.append(entry.keys()) }
@@ -193,6 +206,7 @@ fn Comparison.keys_of(self, event: Event) -> List<Text> {
 
 fn Comparison.compare_prefixes(edit self, keys: [Text]) -> List<Answers> {
   claim @has_state_of(old self)
+  claim fails == python_failed()
   claim if succeeds {
     is_compared("") and every key in keys { is_compared(key) }
   }

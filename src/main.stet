@@ -9,7 +9,9 @@ import system
 import ./comparison { Answers, Comparison, Interrupted, Scope }
 import ./history
 import ./ranking { Limit }
+import ./replacement
 import ./report
+import ./scanner { python_failed }
 
 // Checks that the prefix tree suggests just what the older Python module does. The history is read
 // from standard input if no file is named, and each of its lines is one of these:
@@ -39,6 +41,8 @@ fn show(place: Str, shown: [Answers]) {
 }
 
 fn play(edit comparison: Comparison, line: history.Line, place: Str) {
+  claim python_failed() == (fails glue.LibraryError or fails Interrupted)
+  claim fails == (python_failed() or history_failed())
   claim if succeeds and line is :event(given) { Comparison.apply(event: given) returned _ }
   claim if succeeds and line is :typed(text) { is_answered(text) }
   claim if fails Interrupted(stop) {
@@ -72,12 +76,15 @@ fn play_history(edit comparison: Comparison, file: cli.File?, edit place: Text) 
   }
 
   claim if succeeds { is_played_out() }
+  claim python_failed() == (fails glue.LibraryError or fails Interrupted)
+  claim fails == (python_failed() or history_failed())
 
   var reader = io.reader_or_stdin(file?.path()), line_number = 0
   while reader.read_line() is some(line) {
     invariant comparison.differences >= 0 and has_difference() == (comparison.differences > 0)
     invariant differences_are_printed(except: [])
     invariant lines_are_parsed() and events_are_applied() and typing_is_answered()
+    invariant not python_failed() and not history_failed()
 
     line_number += 1
     place = "line {line_number}"
@@ -140,6 +147,18 @@ spec fn is_played_out() -> Bool {
     and after Comparison.apply(_, _) returned _ { Comparison.compare_all returned _ }
 }
 
+// The history couldn't be read, or one of its lines or events wasn't accepted.
+spec fn history_failed() -> Bool {
+  (io.reader_or_stdin failed _)
+    or (io.Reader.read_line failed _)
+    or (history.parse_line failed _)
+    or (replacement.apply failed _)
+}
+
+spec fn promised_exit_code() -> Int {
+  if python_failed() { 3 } else if history_failed() { 2 } else if has_difference() { 1 } else { 0 }
+}
+
 fn main() -> u8 {
   // One comparison, set up as the options say, gets the whole history.
   claim Comparison.new.calls.size <= 1
@@ -162,9 +181,10 @@ fn main() -> u8 {
   claim if result == 0 { not has_difference() }
   claim if result == 1 { has_difference() }
 
-  // A run only passes if the whole history was played, and then everything was compared. Reading
-  // the options "fails" for --help, which exits with 0 too.
-  claim if result == 0 { cli.read failed _ or is_played_out() }
+  // There's only a verdict if the whole history was played, and then everything was compared.
+  // Reading the options "fails" for --help, which exits with 0 too.
+  claim if result <= 1 { cli.read failed _ or is_played_out() }
+  claim cli.read failed _ or result == promised_exit_code()
 
   options = cli.read<Options>("suggest-check") catch e { return cli.report(e) }
   var comparison = Comparison.new(options.top, options.compare) catch error {

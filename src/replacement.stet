@@ -1,9 +1,10 @@
 // What each event does to the catalog. This is the new counterpart of legacy/autocomplete.py, and
 // shares only its normalization.
+import glue
 import ./catalog { Catalog, Entry }
 import ./history { Change, Event, Problem }
 import ./ranking { Label, Suggestion }
-import ./scanner { Legacy, Row, normalized_to }
+import ./scanner { Legacy, Row, normalized_to, python_failed }
 
 const pick_points = 100
 
@@ -24,6 +25,7 @@ pub fn apply(edit catalog: Catalog, event: Event) {
       and change is not :add(_)
       and not (old catalog).entries.has(id))
   claim succeeds or fails Problem.id_in_use or fails Problem.unknown_id or Legacy.normalize failed _
+  claim python_failed() == (fails glue.LibraryError)
 
   claim if succeeds and event is :change(id, change) {
     has_effect(id, change, (old catalog).entries.get(id), catalog.entries.get(id))
@@ -126,7 +128,7 @@ fn label(id: Str, name: Str) -> Frozen<Label> {
 }
 
 pub fn suggest(catalog: Catalog, typed: Str) -> List<Row> {
-  claim succeeds or Legacy.normalize failed _
+  claim fails == python_failed()
   claim if succeeds { is_answer(catalog.entries, typed, catalog.limit(), result) }
 
   catalog.suggest(Legacy.normalize(typed)).map(item => {

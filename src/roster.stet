@@ -1,7 +1,7 @@
 // The names that the history has given each entry, in their normalized form. They're worked out
 // from the events alone, so that a name is still compared when one side has lost it.
 import ./history { Change, Event }
-import ./scanner { Legacy, normalized_to }
+import ./scanner { Legacy, normalized_to, python_failed }
 
 pub data Names { key: Text, aliases: Set<Text> = Set() }
 
@@ -23,6 +23,8 @@ pub fn Roster.keys_of(self, id: Str) -> List<Text> {
 
 // A name is recorded even if its id is new here. Refusing a wrong id is left to the caller.
 pub fn Roster.apply(edit self, event: Event) {
+  claim fails == python_failed()
+
   // Each name that's given is recorded.
   claim if succeeds and event is :change(id, :add(name) | :rename(name)) {
     @entries.get(id) is some(names) and normalized_to(name, names.key)

@@ -20,3 +20,10 @@ pub port Legacy {
 pub spec fn normalized_to(text: Str, key: Str) -> Bool {
   any Legacy.normalize(asked) returned answer { asked == text and answer == key }
 }
+
+pub spec fn python_failed() -> Bool {
+  (Legacy.normalize failed _)
+    or (Scanner.new failed _)
+    or (Scanner.apply failed _)
+    or (Scanner.suggest failed _)
+}
