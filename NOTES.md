@@ -1,12 +1,15 @@
 # Notes
 
 ## Open questions about the spec
-The spec is a brief, and the older module had to be written here, so these were decided without the owner. Each one is written twice, in Python and in Stet, and a change has to be made in both.
+The spec is a brief, and the older module had to be written here, so these were decided without the owner. Each of the first four is written twice, in Python and in Stet, and a change has to be made in both.
 
 - **How much is a pick worth, and how do scores age?** A pick adds 100. Aging halves every score, rounding down, and happens when the history says so, not by the clock.
 - **What does "alphabetically" mean for capitals and accents?** Ties go by the normalized name, so "éclair" comes before "Fig". After that they go by the name as written, and then by the id, both in code point order.
 - **Does a prefix match a later word of a name?** No, only the start of a name or an alias. "rep" finds "Annual Report" only if it has an alias such as "Report".
 - **Is an entry suggested before anyone has picked it?** Yes, with a score of 0.
+- **Does "any prefix" include text that starts no name?** Only if a `type` line has it. Without one, a module that also matched later words, or didn't normalize what's typed, can pass. The alternative is to type each later word, and each name as it's written, too, which takes several times the lookups.
+- **Should normalization fold more?** It only drops the accents that Unicode can split off, so "lo" doesn't find "Łódź", and "Øre" comes after "Zed". The apostrophes ‘ and ´ and a soft hyphen split a word, while ʼ and the marks of a keycap emoji stay in it. The alternative is a table of such characters in the older module.
+- **Is there a longest name?** No. One of 16 KB takes a minute to compare, and one of about 150 KB ends the run with a panic and no verdict. The alternative is to refuse a name above some limit, as a mistake in the history.
 
 ## Rules that must always hold
 1. Suggestions come highest score first, and equal scores come in alphabetical order.

@@ -44,7 +44,7 @@ The history is a UTF-8 file, or standard input. Its lines end with LF or CR LF, 
 | `delete ID` | Forgets it |
 | `type TEXT` | Compares the suggestions for TEXT, and prints them |
 
-An entry matches if its name or an alias starts with the typed text. Both sides normalize text with the Python module's own function, which ignores case, accents and apostrophes, and treats other punctuation as a space.
+An entry matches if its name or an alias starts with the typed text. Both sides normalize text with the Python module's own function, which ignores case, accents and the apostrophes ' and ’, and treats other punctuation and symbols as a space.
 
 ## What's compared
 `--top N` is how many suggestions the box shows, 5 by default. When the history ends, every prefix of every name and alias that it ever had is compared. `--compare` says what's compared after each event too:
@@ -53,9 +53,9 @@ An entry matches if its name or an alias starts with the typed text. Both sides 
 - `everything`: every prefix, which suits a short history.
 - `end`: nothing, which suits a long one, but misses a difference that goes away again.
 
-The names come from the history itself, so one that either side loses is still compared. Text that starts no name or alias is only compared by a `type` line.
+The names come from the history itself, so one that either side loses is still compared. Text that starts no name or alias, or isn't in its normalized form, is only compared by a `type` line. So give a history some that type a later word, capitals and accents.
 
-Each lookup costs the Python module a full scan, and that sets the pace. A history of 1,000 entries and 5,000 more events took 45 seconds by default. One of 5,000 entries and 50,000 events took 100 seconds with `--compare end`. Names have no size limit, but the time grows with the square of a name's length, and a name of a megabyte overflows the stack.
+Each lookup costs the Python module a full scan, and that sets the pace. A history of 1,000 entries and 5,000 more events took 45 seconds by default. One of 5,000 entries and 50,000 events took 100 seconds with `--compare end`. Names have no size limit, but the time grows with the square of a name's length, and one of about 150 KB, once normalized, overflows the stack. Each change to an entry also takes time for every alias that it has.
 
 ## What's proved
 The proofs hold whatever Python answers, and "normalized" means what its function returned for that text. They say nothing about a run that panics or is killed.
@@ -81,15 +81,16 @@ The proofs hold whatever Python answers, and "normalized" means what its functio
 **The verdict** (`main`):
 
 - A report is printed for every lookup that differs, even if a mistake in the history or an exception in Python then stops the run.
-- The exit code is never 0 if a lookup differed, and is only 1 if one did.
-- Apart from `--help`, it's only 0 if the input was read to its end, each line was parsed, each event was applied, and every prefix was then compared.
+- No event is made up or played twice. Each comes from the line that was just read.
+- Once the options are accepted, the exit code is 3 if a call to Python failed, and otherwise 2 if the input couldn't be read or a line was refused. Failing those, it's 1 if a lookup differed, and 0 if none did.
+- Apart from `--help`, it's only 0 or 1 if the input was read to its end, each line was parsed, each event was applied, each `type` line was compared and printed, and every prefix was then compared.
 
 ## What's only tested
 - The Python module, and the glue that calls it. Generated histories compare the two sides on every prefix after every event, and check both against a plain model (src/model.tests), so a slip that's made in both is caught too. test/long_histories.py checks the built program against a model of its own, with thousands of entries.
+- That an exception or an answer of the wrong type comes back from Python as a failed call, and not as a panic. test/faulty_module.py plants such faults in the real module.
 - Python's normalization, and that it leaves a prefix of a normalized name as it is, but for a space at its end. The comparison relies on that to reach each branch of the tree.
-- Reading the options, opening the right file, and what each line is parsed as.
+- Reading the options, opening the right file, and which lines are accepted and what each is parsed as.
 - The text of a report, including that it has both sides' scores, and the closing summary.
-- That a run with no mistakes and no differences exits with 0, and the codes 2 and 3.
 
 ## What's checked at run time
-`--top` has to be at least 1. A score or a count that outgrew 64 bits would end the run with a panic.
+`--top` has to be at least 1. A count, or a score in the tree, that outgrew 64 bits would end the run with a panic.
