@@ -58,7 +58,7 @@ The names come from the history itself, so one that either side loses is still c
 Each lookup costs the Python module a full scan, and that sets the pace. A history of 1,000 entries and 5,000 more events took 45 seconds by default. One of 5,000 entries and 50,000 events took 100 seconds with `--compare end`. Names have no size limit, but the time grows with the square of a name's length, and one of about 150 KB, once normalized, overflows the stack. Each change to an entry also takes time for every alias that it has.
 
 ## What's proved
-The proofs hold whatever Python answers, and "normalized" means what its function returned for that text. They say nothing about a run that panics or is killed.
+The proofs hold whatever Python answers, and "normalized" means what its function returned for that text. They say nothing about a run that panics, is killed or can't write its output. None of those exits with 0 or 1.
 
 **The tree's suggestions** (`replacement.suggest`, `Comparison.look_up`). For any entries and any typed text, the rows that are compared keep these rules, where N is `--top`:
 
