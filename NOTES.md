@@ -1,16 +1,5 @@
 # Notes
 
-## Open questions about the spec
-The spec is a brief, and the older module had to be written here, so these were decided without the owner. Each of the first four is written twice, in Python and in Stet, and a change has to be made in both.
-
-- **How much is a pick worth, and how do scores age?** A pick adds 100. Aging halves every score, rounding down, and happens when the history says so, not by the clock.
-- **What does "alphabetically" mean for capitals and accents?** Ties go by the normalized name, so "éclair" comes before "Fig". After that they go by the name as written, and then by the id, both in code point order.
-- **Does a prefix match a later word of a name?** No, only the start of a name or an alias. "rep" finds "Annual Report" only if it has an alias such as "Report".
-- **Is an entry suggested before anyone has picked it?** Yes, with a score of 0.
-- **Does "any prefix" include text that starts no name?** Only if a `type` line has it. Without one, a module that also matched later words, or didn't normalize what's typed, can pass. The alternative is to type each later word, and each name as it's written, too, which takes several times the lookups.
-- **Should normalization fold more?** It only drops the accents that Unicode can split off, so "lo" doesn't find "Łódź", and "Øre" comes after "Zed". The apostrophes ‘ and ´ and a soft hyphen split a word, while ʼ and the marks of a keycap emoji stay in it. The alternative is a table of such characters in the older module.
-- **Is there a longest name?** No. One of 16 KB takes a minute to compare, and one of about 150 KB ends the run with a panic and no verdict. The alternative is to refuse a name above some limit, as a mistake in the history.
-
 ## Rules that must always hold
 1. Suggestions come highest score first, and equal scores come in alphabetical order.
 2. No entry is left out while a worse one is shown, or while there's room for it. So hiding an entry brings up the next best at once.
@@ -21,6 +10,11 @@ The spec is a brief, and the older module had to be written here, so these were 
 7. A valid event is accepted, and does only what README.md says. A change to one entry leaves the others alone.
 
 ## Other rules
+- A pick adds 100. Aging halves every score, rounding down, and happens when the history says so, not by the clock.
+- Ties go by the normalized name, so "éclair" comes before "Fig". After that they go by the name as written, and then by the id, both in code point order.
+- Only the start of a name or an alias matches. "rep" finds "Annual Report" only if it has an alias such as "Report".
+- An entry that nobody has picked is suggested, with a score of 0.
+- A mark that follows no letter or digit, such as an emoji's, is dropped, so "fav" finds "⭐️ Favorites". The apostrophes ‘ and ´ and a soft hyphen split a word, while ʼ and the marks of a keycap emoji stay in it.
 - A hidden entry can still be picked, renamed and given aliases, and its score ages.
 - Two entries may have the same name. An id may be used again once it's deleted, and then starts afresh.
 - An unknown id, or adding one that's in use, stops the run at that line with no verdict.

@@ -44,7 +44,7 @@ The history is a UTF-8 file, or standard input. Its lines end with LF or CR LF, 
 | `delete ID` | Forgets it |
 | `type TEXT` | Compares the suggestions for TEXT, and prints them |
 
-An entry matches if its name or an alias starts with the typed text. Both sides normalize text with the Python module's own function, which ignores case, accents and the apostrophes ' and ’, and treats other punctuation and symbols as a space.
+An entry matches if its name or an alias starts with the typed text. Both sides normalize text with the Python module's own function, which ignores case, accents and the apostrophes ' and ’, and treats other punctuation and symbols as a space. It only drops the accents that Unicode can split off, so "lo" doesn't find "Łódź", and "Øre" comes after "Zed".
 
 ## What's compared
 `--top N` is how many suggestions the box shows, 5 by default. When the history ends, every prefix of every name and alias that it ever had is compared. `--compare` says what's compared after each event too:

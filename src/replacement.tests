@@ -17,6 +17,10 @@ fn shown(events: Str, typed: Str) -> Text {
 expect shown("add 1 Fig; add 2 éclair; add 3 Grape", "") == "éclair=0 Fig=0"
 expect shown("add 1 Éclair", " ECL") == "Éclair=0"
 
+// An accent that Unicode can't split off is kept.
+expect shown("add 1 Łódź", "lo") == "" and shown("add 1 Łódź", "ło") == "Łódź=0"
+expect shown("add 1 Øre; add 2 Zed", "") == "Zed=0 Øre=0"
+
 // Keyboards follow an emoji with the invisible mark U+FE0F.
 expect shown("add 1 ⭐\u{fe0f} Favorites", "fav") == "⭐\u{fe0f} Favorites=0"
 expect shown("add 1 A", "❤\u{fe0f}") == "A=0"
