@@ -109,6 +109,31 @@ test "a mistake in the history stops the run, with no verdict" {
   expect Log.lines == ["suggest-check: line 3: no entry has this id"]
 }
 
+const too_long = "the name is too long: the limit is 500 code points, once it's normalized"
+
+test "a name that's too long stops the run at its line" {
+  name = "{"a".repeat(250)} {"b".repeat(250)}"
+  expect run("add 1 Rent\npick 1\ntype re\nrename 1 {name}\ntype a\n") == 2
+  expect Stdout.out == "line 3: \"re\" suggests\n  1.  Rent [1]  100\n"
+  expect Log.lines == ["suggest-check: line 4: {too_long}"]
+}
+
+test "a name can grow too long as it's normalized" {
+  expect run("add 1 Office\nalias 1 {"ﬃ".repeat(167)}\n") == 2 and Stdout.out == ""
+  expect Log.lines == ["suggest-check: line 2: {too_long}"]
+}
+
+test "there's no limit on a name as it's written, on unalias or on typed text" {
+  typed = "b".repeat(501)
+  history = "add 1 {"Я'".repeat(500)}\nunalias 1 {"b".repeat(600)}\ntype {typed}\n"
+  expect run(history, ["--compare", "end"]) == 0
+  expect Stdout.out == """
+    line 3: "{typed}" suggests nothing
+    2 events, 502 lookups compared, no differences
+
+    """
+}
+
 test "a wrong option is refused" {
   expect run("", each(["--top", "0"], ["--compare", "some"])) == 2 and Stdout.out == ""
 }

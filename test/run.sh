@@ -38,6 +38,11 @@ printf 'add 1 A\r\nadd 1 B\r\n' > twice
 expect_exit 2 "$PROGRAM" twice
 expect_text err 'line 2: an entry already has this id'
 
+python3 -c 'print("add 1", "a" * 200_000)' > pasted
+expect_exit 2 "$PROGRAM" pasted
+expect_text err 'line 1: the name is too long'
+diff /dev/null out
+
 expect_exit 2 "$PROGRAM" missing
 expect_text err 'no such file or folder'
 
