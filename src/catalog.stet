@@ -25,8 +25,15 @@ spec fn Entry.has_key(self, key: [u8]) -> Bool {
     and (@suggestion.label.key.bytes == key or any alias in @aliases { alias.bytes == key })
 }
 
+// The tree recurses once for each byte of a key, so a huge one would overflow the stack.
+spec fn Entry.has_short_keys(self) -> Bool {
+  @suggestion.label.key.char_count() <= 500
+    and every alias in @aliases { alias.char_count() <= 500 }
+}
+
 pub type Catalog { pub readonly entries: Map<Text, Entry>, root: Node }
   claim every id, entry in @entries { entry.id() == id }
+  claim every _, entry in @entries { entry.has_short_keys() }
   claim is_in_step(@entries, @root)
 
 // The tree holds each visible entry as it is now, under each of its keys, and nothing else.
@@ -52,6 +59,7 @@ pub fn Catalog.new(limit: Limit) -> Catalog {
 
 // Adds the entry, or replaces the one that has its id.
 pub fn Catalog.put(edit self, take entry: Entry) {
+  proved require entry.has_short_keys()
   claim @limit() == (old self).limit()
   claim @entries.get((old entry).id()) == old entry
   claim every other: Text {

@@ -123,6 +123,9 @@ pub fn Comparison.apply(edit self, event: Event) -> List<Answers> {
   claim python_failed() == (fails glue.LibraryError or fails Interrupted)
   claim fails == (python_failed() or replacement.apply failed _)
 
+  // An event that's refused changes nothing, on either side.
+  claim if replacement.apply failed _ { identical(self, old self) and Scanner.apply never called }
+
   // A name that's given is kept for good, whatever either side did with it.
   claim every key in old @keys { @keys.has(key) }
   claim if succeeds and event is :change(_, :add(name) | :rename(name) | :alias(name)) {

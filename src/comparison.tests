@@ -73,6 +73,23 @@ test "an event that's refused reaches neither side" {
   expect comparison.compare_all().is_empty() and comparison.events == 2
 }
 
+test "a name is accepted up to 500 normalized code points, and one more reaches neither side" {
+  // Each piece comes with the number of code points that it's normalized to.
+  (piece, size) = each(("a", 1), ("É", 1), ("e\u{301}'", 1), ("𠀀", 1), ("ß", 2), ("a -- bc", 4))
+  extra = each("", "x")
+  name = piece.repeat(500 / size) + extra
+  (id, change) = each(("3", Change.add(name)), ("1", :rename(name)), ("1", :alias(name)))
+  var comparison = two_entries(:end)
+  if extra.is_empty() {
+    expect comparison.apply(:change(id, change)) == []
+  } else {
+    expect comparison.apply(:change(id, change)) fails Problem.name_too_long
+  }
+
+  answers = comparison.look_up(name)
+  expect not answers.differ() and answers.from_scan.size == Int(extra.is_empty())
+}
+
 // These names share prefixes, and some are the same once they're normalized, or are empty then.
 const names: List<Text> = model.spellings.map(((written, _)) => written)
 

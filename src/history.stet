@@ -1,5 +1,8 @@
 // The lines of a history file.
 
+// In code points, once it's normalized.
+pub const max_name_length = 500
+
 // Something that happens to one entry.
 pub type Change =
   | add(name: Text)
@@ -23,6 +26,7 @@ pub table Problem | message: LogLine {
   extra_text      | "there's unexpected text at the end of the line"
   unknown_id      | "no entry has this id"
   id_in_use       | "an entry already has this id"
+  name_too_long   | "the name is too long: the limit is {max_name_length} code points, once it's normalized"
 }
 
 const spaces = ascii_set(" \t")

@@ -17,14 +17,20 @@ pub fn apply(edit catalog: Catalog, event: Event) {
   claim if succeeds and event is :change(id, :delete) { not catalog.entries.has(id) }
   claim catalog.limit() == (old catalog).limit()
 
-  // An event is refused exactly when its id is wrong. Any other is accepted, unless Python fails.
+  // An event is refused exactly when its id is wrong or its name is too long. Any other is
+  // accepted, unless Python fails.
   claim (fails Problem.id_in_use)
     == (event is :change(id, :add(_)) and (old catalog).entries.has(id))
   claim (fails Problem.unknown_id)
     == (event is :change(id, change)
       and change is not :add(_)
       and not (old catalog).entries.has(id))
-  claim succeeds or fails Problem.id_in_use or fails Problem.unknown_id or Legacy.normalize failed _
+  claim (fails Problem.name_too_long) == gives_long_name(event)
+  claim succeeds
+    or fails Problem.id_in_use
+    or fails Problem.unknown_id
+    or fails Problem.name_too_long
+    or Legacy.normalize failed _
   claim python_failed() == (fails glue.LibraryError)
 
   claim if succeeds and event is :change(id, change) {
@@ -49,6 +55,12 @@ pub fn apply(edit catalog: Catalog, event: Event) {
       none => catalog.delete(id)
     }
   }
+}
+
+// The limit is the one in README.md, and is deliberately not taken from the code.
+spec fn gives_long_name(event: Event) -> Bool {
+  event is :change(_, :add(name) | :rename(name) | :alias(name))
+    and any Legacy.normalize(text) returned key { text == name and key.char_count() > 500 }
 }
 
 // What a change does to its entry, and that it does nothing more. The numbers here and in
