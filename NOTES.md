@@ -7,7 +7,7 @@
 4. I only see entries that match what I typed, with their current name and score, and never a hidden or deleted one.
 5. Text is normalized exactly as the older module does it.
 6. If the two disagree on a prefix, I'm shown it with both sides' scores, and the run doesn't pass. Every prefix of every name and alias in the history is compared, even if one side has lost that name.
-7. A valid event is accepted, and does only what README.md says. A change to one entry leaves the others alone.
+7. A well-formed event is refused exactly when its id is wrong or its name is too long, and then it changes nothing. Any other does only what README.md says. A change to one entry leaves the others alone.
 
 ## Other rules
 - A pick adds 100. Aging halves every score, rounding down, and happens when the history says so, not by the clock.
@@ -17,7 +17,7 @@
 - A mark that follows no letter or digit, such as an emoji's, is dropped, so "fav" finds "⭐️ Favorites". The apostrophes ‘ and ´ and a soft hyphen split a word, while ʼ and the marks of a keycap emoji stay in it.
 - A hidden entry can still be picked, renamed and given aliases, and its score ages.
 - Two entries may have the same name. An id may be used again once it's deleted, and then starts afresh.
-- An unknown id, or adding one that's in use, stops the run at that line with no verdict.
+- An unknown id, adding one that's in use, or a name that's too long stops the run at that line with no verdict. If both the id and the name are wrong, the message is about the id.
 - An exception in Python, or an answer of the wrong type, also stops the run with no verdict, after the differences found so far are shown.
 - Hiding a hidden entry, showing a visible one, repeating an alias and removing one that isn't there do nothing. Aliases are compared in their normalized form.
 - Typed text with no letters or digits matches every entry. A space at its end is ignored.

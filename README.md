@@ -44,6 +44,8 @@ The history is a UTF-8 file, or standard input. Its lines end with LF or CR LF, 
 | `delete ID` | Forgets it |
 | `type TEXT` | Compares the suggestions for TEXT, and prints them |
 
+`add`, `rename` and `alias` refuse a NAME of more than 500 code points once it's normalized, as a mistake in the history. Its length as written doesn't count, and `unalias`, `type` and ids have no limit.
+
 An entry matches if its name or an alias starts with the typed text. Both sides normalize text with the Python module's own function, which ignores case, accents and the apostrophes ' and ’, and treats other punctuation and symbols as a space. It only drops the accents that Unicode can split off, so "lo" doesn't find "Łódź", and "Øre" comes after "Zed".
 
 ## What's compared
@@ -55,7 +57,7 @@ An entry matches if its name or an alias starts with the typed text. Both sides 
 
 The names come from the history itself, so one that either side loses is still compared. Text that starts no name or alias, or isn't in its normalized form, is only compared by a `type` line. So give a history some that type a later word, capitals and accents.
 
-Each lookup costs the Python module a full scan, and that sets the pace. A history of 1,000 entries and 5,000 more events took 45 seconds by default. One of 5,000 entries and 50,000 events took 100 seconds with `--compare end`. Names have no size limit, but the time grows with the square of a name's length, and one of about 150 KB, once normalized, overflows the stack. Each change to an entry also takes time for every alias that it has.
+Each lookup costs the Python module a full scan, and that sets the pace. A history of 1,000 entries and 5,000 more events took 45 seconds by default. One of 5,000 entries and 50,000 events took 100 seconds with `--compare end`. The time also grows with the square of a name's length, and each change to an entry takes time for every alias that it has.
 
 ## What's proved
 The proofs hold whatever Python answers, and "normalized" means what its function returned for that text. They say nothing about a run that panics, is killed or can't write its output. None of those exits with 0 or 1.
@@ -70,7 +72,8 @@ The proofs hold whatever Python answers, and "normalized" means what its functio
 **Events, on the tree's side** (`replacement.apply`):
 
 - Each does just what the table above says, including the 100 points and the rounding, and a change to one entry leaves the others alone.
-- An event is refused exactly when its id is unknown, or for `add`, in use. It then changes nothing. Any other is accepted, unless Python fails to normalize its name.
+- An event is refused exactly when its id is unknown, or for `add`, in use, or when the name that it gives is too long. It then changes nothing, and Python's side isn't given it. Any other is accepted, unless Python fails to normalize its name.
+- The tree never holds a normalized name or alias of more than 500 code points.
 
 **The comparison** (src/comparison.stet, src/roster.stet):
 

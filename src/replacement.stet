@@ -2,7 +2,7 @@
 // shares only its normalization.
 import glue
 import ./catalog { Catalog, Entry }
-import ./history { Change, Event, Problem }
+import ./history { Change, Event, Problem, max_name_length }
 import ./ranking { Label, Suggestion }
 import ./scanner { Legacy, Row, normalized_to, python_failed }
 
@@ -122,7 +122,7 @@ fn changed(id: Str, take before: Entry?, change: Change) -> Entry? {
     :add(_) => fail Problem.id_in_use
     :pick => entry.suggestion.score += pick_points
     :rename(name) => entry.suggestion.label = label(id, name)
-    :alias(name) => entry.aliases.push_unique(Legacy.normalize(name))
+    :alias(name) => entry.aliases.push_unique(checked_key(name))
     :unalias(name) => {
       key = Legacy.normalize(name)
       entry.aliases.retain(alias => alias != key)
@@ -136,7 +136,13 @@ fn changed(id: Str, take before: Entry?, change: Change) -> Entry? {
 }
 
 fn label(id: Str, name: Str) -> Frozen<Label> {
-  Frozen.of(Label { id, name, key: Legacy.normalize(name) })
+  Frozen.of(Label { id, name, key: checked_key(name) })
+}
+
+fn checked_key(name: Str) -> Text {
+  key = Legacy.normalize(name)
+  if key.char_count() > max_name_length { fail Problem.name_too_long }
+  key
 }
 
 pub fn suggest(catalog: Catalog, typed: Str) -> List<Row> {

@@ -111,5 +111,5 @@ def check(lines, *options, top=5):
 check(history(entries=150, changes=2_000, agings=20))
 check(history(entries=2_000, changes=10_000, agings=10), "--compare", "end", "--top", "12", top=12)
 
-# The tree has a level for each byte of a name.
-check([f"add 1 {'a' * 2_000}", "pick 1", "age", "rename 1 b"], "--compare", "end")
+# The tree has a level for each byte of a name, and this letter has four.
+check([f"add 1 {'𠀀' * 500}", "pick 1", "age", "rename 1 b"], "--compare", "end")
