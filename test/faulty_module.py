@@ -18,7 +18,7 @@ foreign = Path(shutil.copytree(f"{os.environ['PROGRAM']}.foreign", f"{program}.f
 [module] = foreign.glob("*/project/autocomplete.py")
 
 
-def run(*edits):
+def run(*edits, history=HISTORY, scope="end"):
     """Plays the history, with each pair's first text replaced by its second in the module."""
     source = SOURCE
     for right, wrong in edits:
@@ -26,8 +26,8 @@ def run(*edits):
         source = source.replace(right, wrong)
     module.write_text(source, "utf-8")
     shutil.rmtree(module.parent / "__pycache__", ignore_errors=True)
-    command = [program, "--compare", "end"]
-    return subprocess.run(command, input=HISTORY, capture_output=True, encoding="utf-8")
+    command = [program, "--compare", scope]
+    return subprocess.run(command, input=history, capture_output=True, encoding="utf-8")
 
 
 assert run().returncode == 0
@@ -35,6 +35,26 @@ assert run().returncode == 0
 rounded_up = run(("score //= 2", "score -= entry.score // 2"))
 assert rounded_up.returncode == 1, rounded_up
 assert "!  1.  B [2]          13  B [2]           12\n" in rounded_up.stdout, rounded_up
+
+# These two faults don't show on any prefix of a normalized name.
+for scope in ["changed", "everything", "end"]:
+    edit = ("prefix = normalize(typed)", "prefix = typed")
+    unnormalized = run(edit, history="add 1 Résumé", scope=scope)
+    assert unnormalized.returncode == 1, unnormalized
+    assert unnormalized.stdout.splitlines()[:-1] == [
+        'end: "Résumé" differs',
+        "       old module  score  prefix tree  score",
+        "!  1.  (none)          -  Résumé [1]       0",
+    ], unnormalized
+
+    edit = ("entry.key.startswith(prefix)", '" " + prefix in " " + entry.key')
+    any_word = run(edit, history="add 1 Annual Report", scope=scope)
+    assert any_word.returncode == 1, any_word
+    assert any_word.stdout.splitlines()[:-1] == [
+        'end: "report" differs',
+        "       old module         score  prefix tree  score",
+        "!  1.  Annual Report [1]      0  (none)           -",
+    ], any_word
 
 unstarted = run(("self.entries = {}", "raise ValueError('no index')"))
 assert (unstarted.returncode, unstarted.stdout) == (3, ""), unstarted
