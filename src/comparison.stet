@@ -7,7 +7,7 @@ import ./replacement
 import ./roster { Roster }
 import ./scanner { Row, Scanner, normalized_to, python_failed }
 
-// What's compared after each event. Every prefix is compared once the history ends, in any case.
+// What's compared after each event. It has no effect on `finish`.
 pub type Scope =
   | changed  // The prefixes of the entry that changed, or all of them after aging.
   | everything
@@ -31,8 +31,9 @@ pub type Comparison {
   catalog: Catalog,
   scanner: Scanner,
   roster: Roster = Roster.new(),
-  // Every name and alias so far. Those that are gone stay here, as a stale entry would be under
-  // one.
+  // Every name and alias so far, as written and then normalized. Those that are gone stay here, as
+  // a stale entry would be under one.
+  names: Set<Text> = Set(),
   keys: Set<Text> = Set(),
   pub readonly events: Int = 0,
   pub readonly lookups: Int = 0,
@@ -56,6 +57,14 @@ spec fn is_compared(key: Str) -> Bool {
     not ends_prefix(key, end)
       or any Comparison.look_up(_, typed) returned _ { typed.bytes == key.bytes[..end] }
   }
+}
+
+spec fn is_looked_up(text: [u8]) -> Bool {
+  any Comparison.look_up(_, typed) returned _ { typed.bytes == text }
+}
+
+spec fn later_words_are_looked_up(key: Str) -> Bool {
+  every word in key.text_parts(" ")[1..] { is_looked_up(word) }
 }
 
 // The list has every lookup that differed, and no other.
@@ -127,9 +136,10 @@ pub fn Comparison.apply(edit self, event: Event) -> List<Answers> {
   claim if replacement.apply failed _ { identical(self, old self) and Scanner.apply never called }
 
   // A name that's given is kept for good, whatever either side did with it.
+  claim every name in old @names { @names.has(name) }
   claim every key in old @keys { @keys.has(key) }
   claim if succeeds and event is :change(_, :add(name) | :rename(name) | :alias(name)) {
-    any key in @keys { normalized_to(name, key) }
+    @names.has(name) and any key in @keys { normalized_to(name, key) }
   }
 
   // All that the scope promises is compared.
@@ -191,6 +201,32 @@ pub fn Comparison.compare_all(edit self) -> List<Answers> {
   }
 
   @compare_prefixes(@keys.keys())
+}
+
+// The last comparison, for when the history has ended. Returns the answers that differ.
+pub fn Comparison.finish(edit self) -> List<Answers> {
+  claim @has_state_of(old self)
+  claim fails == python_failed()
+  claim if succeeds {
+    is_compared("")
+      and (every name in @names { is_looked_up(name) })
+      and every key in @keys { is_compared(key) and later_words_are_looked_up(key) }
+  }
+
+  // No text is looked up twice.
+  claim before Comparison.look_up(_, typed) { not is_looked_up(typed) }
+
+  claim if succeeds {
+    are_the_differences(result) and @differences == old @differences + result.size
+  }
+
+  claim if fails Interrupted(stop) {
+    are_the_differences(stop.differing)
+  } else {
+    succeeds or Comparison.look_up never called
+  }
+
+  @compare_all()
 }
 
 // The history's keys show a name that a side has lost, and the catalog's one that it has made up.

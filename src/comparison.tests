@@ -154,6 +154,21 @@ test "after every event, the two sides agree on every prefix, and with a plain m
   }
 }
 
+test "the end has each prefix, written name and later word once, and nothing else" (
+  scope: Scope,
+  steps: [Step; 16],
+) {
+  var comparison = Comparison.new(2, scope), plain = Model.new()
+  for step in [Step.add(1, 0), :add(2, 0)] + steps[..] {
+    for event in step.events() { play(edit comparison, edit plain, event) }
+  }
+
+  earlier = comparison.lookups
+  expect comparison.finish() == []
+  asked = Scanner.suggest.calls[earlier..].map(call => call.args.typed)
+  expect asked == plain.final_texts() and comparison.lookups == earlier + asked.size
+}
+
 // Generated histories seldom age one score often enough to round it.
 test "both sides round a score down to nothing, hidden or not" {
   var comparison = Comparison.new(2, :everything), plain = Model.new()

@@ -92,7 +92,7 @@ fn play_history(edit comparison: Comparison, file: cli.File?, edit place: Text) 
   }
 
   place = "end"
-  show(place, comparison.compare_all())
+  show(place, comparison.finish())
 }
 
 fn report_exception(place: Str, error: glue.LibraryError) -> u8 {
@@ -143,8 +143,8 @@ spec fn is_played_out() -> Bool {
     and lines_are_parsed()
     and events_are_applied()
     and typing_is_answered()
-    and (Comparison.compare_all returned _)
-    and after Comparison.apply(_, _) returned _ { Comparison.compare_all returned _ }
+    and (Comparison.finish returned _)
+    and after Comparison.apply(_, _) returned _ { Comparison.finish returned _ }
 }
 
 // The history couldn't be read, or one of its lines or events wasn't accepted.

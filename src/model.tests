@@ -39,7 +39,7 @@ fn normalized(text: Str) -> Text {
 
 data Item { id: Text, name: Text, aliases: List<Text> = [], score: Int = 0, is_shown: Bool = true }
 
-pub type Model { items: List<Item> }
+pub type Model { items: List<Item>, given_names: List<Text> = [] }
 
 pub fn Model.new() -> Model { Model { items: [] } }
 
@@ -53,6 +53,7 @@ pub fn Model.apply(edit self, event: Event) -> Problem? {
   at = @items.find_where(item => item.id == id) else {
     :add(name) = change else return :unknown_id
     @items.push(Item { id, name })
+    @given_names.push(name)
     return none
   }
 
@@ -67,6 +68,7 @@ pub fn Model.apply(edit self, event: Event) -> Problem? {
     :delete => _ = @items.remove(at)
   }
 
+  if change is :rename(name) | :alias(name) { @given_names.push(name) }
   none
 }
 
@@ -78,4 +80,25 @@ pub fn Model.suggest(self, typed: Str, limit: Int) -> List<Row> {
 
   ranked = matching.sorted_by(item => (-item.score, normalized(item.name), item.name, item.id))
   ranked.first_items(limit).map(item => Row { id: item.id, name: item.name, score: item.score })
+}
+
+// What has to be compared if the history ends now, in code point order.
+pub fn Model.final_texts(self) -> List<Text> {
+  var texts: List<Text> = [""]
+  for name in @given_names {
+    texts.push_unique(name)
+    var prefix = "", word = ""
+    for char in "{normalized(name)} ".chars {
+      prefix.push_char(char)
+      if char == ' ' {
+        texts.push_unique(word)  // The first word is a prefix anyway.
+        word.clear()
+      } else {
+        texts.push_unique(prefix)
+        word.push_char(char)
+      }
+    }
+  }
+
+  texts.sorted()
 }
