@@ -6,7 +6,7 @@
 3. An entry appears only once, however many of its aliases match.
 4. I only see entries that match what I typed, with their current name and score, and never a hidden or deleted one.
 5. Text is normalized exactly as the older module does it.
-6. If the two disagree on a prefix, I'm shown it with both sides' scores, and the run doesn't pass. Every prefix of every name and alias in the history is compared, even if one side has lost that name.
+6. If the two disagree on a prefix, on a name as I wrote it or on a later word of it, I'm shown it with both sides' scores, and the run doesn't pass. When the history ends, all of those are compared for every name and alias that it gave, even if it's gone or one side has lost it.
 7. A well-formed event is refused exactly when its id is wrong or its name is too long, and then it changes nothing. Any other does only what README.md says. A change to one entry leaves the others alone.
 
 ## Other rules
@@ -21,4 +21,4 @@
 - An exception in Python, or an answer of the wrong type, also stops the run with no verdict, after the differences found so far are shown.
 - Hiding a hidden entry, showing a visible one, repeating an alias and removing one that isn't there do nothing. Aliases are compared in their normalized form.
 - Typed text with no letters or digits matches every entry. A space at its end is ignored.
-- A difference is reported, and counted, each time that its prefix is compared.
+- A difference is reported, and counted, each time that its text is compared. The differences at one place come in code point order of their texts, so "Rent" is before "r".

@@ -16,7 +16,7 @@ line 14: "re" suggests
 line 19: "RÉ" suggests
   1.  Receipts [rec]         100
   2.  Résumé Template [res]    0
-14 events, 395 lookups compared, no differences
+14 events, 405 lookups compared, no differences
 ```
 
 If the Python module rounded up as it aged a score, you would see differences like this one:
@@ -49,13 +49,21 @@ The history is a UTF-8 file, or standard input. Its lines end with LF or CR LF, 
 An entry matches if its name or an alias starts with the typed text. Both sides normalize text with the Python module's own function, which ignores case, accents and the apostrophes ' and ’, and treats other punctuation and symbols as a space. It only drops the accents that Unicode can split off, so "lo" doesn't find "Łódź", and "Øre" comes after "Zed".
 
 ## What's compared
-`--top N` is how many suggestions the box shows, 5 by default. When the history ends, every prefix of every name and alias that it ever had is compared. `--compare` says what's compared after each event too:
+`--top N` is how many suggestions the box shows, 5 by default. When the history ends, these texts are compared for every name and alias that it ever gave, even one that's since gone:
+
+- Every prefix of its normalized form.
+- The whole name, as it was written.
+- Each word after the first of its normalized form, whole and by itself.
+
+Each is looked up and counted once there, however many names give it. Texts are only the same if their code points are, so "Rent" and "rent" are two.
+
+`--compare` says what's compared after each event too:
 
 - `changed`, the default: the prefixes of that entry's names, before and after the event, and every prefix after `age`.
 - `everything`: every prefix, which suits a short history.
 - `end`: nothing, which suits a long one, but misses a difference that goes away again.
 
-The names come from the history itself, so one that either side loses is still compared. Text that starts no name or alias, or isn't in its normalized form, is only compared by a `type` line. So give a history some that type a later word, capitals and accents.
+The names come from the history itself, so one that either side loses is still compared. Any other text, such as part of a later word, is only compared by a `type` line. It also takes one to compare a written name or a later word before the end, such as while an entry that's later deleted is still there.
 
 Each lookup costs the Python module a full scan, and that sets the pace. A history of 1,000 entries and 5,000 more events took 45 seconds by default. One of 5,000 entries and 50,000 events took 100 seconds with `--compare end`. The time also grows with the square of a name's length, and each change to an entry takes time for every alias that it has.
 
@@ -79,6 +87,7 @@ The proofs hold whatever Python answers, and "normalized" means what its functio
 
 - Both sides are given each accepted event once, and are asked about the same text with the same N.
 - Every name and alias that an event gives is remembered, and all the prefixes that "What's compared" lists are looked up. Those are prefixes of the normalized name, apart from any that ends in a space.
+- The last comparison also looks up each name as it was written and each of its later words, and looks up no text twice.
 - Two answers count as different unless they have the same ids, names and scores in the same order.
 
 **The verdict** (`main`):
@@ -86,12 +95,13 @@ The proofs hold whatever Python answers, and "normalized" means what its functio
 - A report is printed for every lookup that differs, even if a mistake in the history or an exception in Python then stops the run.
 - No event is made up or played twice. Each comes from the line that was just read.
 - Once the options are accepted, the exit code is 3 if a call to Python failed, and otherwise 2 if the input couldn't be read or a line was refused. Failing those, it's 1 if a lookup differed, and 0 if none did.
-- Apart from `--help`, it's only 0 or 1 if the input was read to its end, each line was parsed, each event was applied, each `type` line was compared and printed, and every prefix was then compared.
+- Apart from `--help`, it's only 0 or 1 if the input was read to its end, each line was parsed, each event was applied, each `type` line was compared and printed, and the last comparison was then made.
 
 ## What's only tested
 - The Python module, and the glue that calls it. Generated histories compare the two sides on every prefix after every event, and check both against a plain model (src/model.tests), so a slip that's made in both is caught too. test/long_histories.py checks the built program against a model of its own, with thousands of entries.
 - That an exception or an answer of the wrong type comes back from Python as a failed call, and not as a panic. test/faulty_module.py plants such faults in the real module.
 - Python's normalization, and that it leaves a prefix of a normalized name as it is, but for a space at its end. The comparison relies on that to reach each branch of the tree.
+- That the last comparison looks up no other text.
 - Reading the options, opening the right file, and which lines are accepted and what each is parsed as.
 - The text of a report, including that it has both sides' scores, and the closing summary.
 

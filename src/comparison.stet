@@ -164,7 +164,7 @@ pub fn Comparison.apply(edit self, event: Event) -> List<Answers> {
   }
 
   keys_before = @keys_of(event)
-  replacement.apply(edit @catalog, event)  // This goes first, since it refuses a wrong id.
+  replacement.apply(edit @catalog, event)  // This goes first, since it may refuse the event.
   @scanner.apply(event)
   @roster.apply(event)
   @events += 1
@@ -175,15 +175,16 @@ pub fn Comparison.apply(edit self, event: Event) -> List<Answers> {
   }
 
   @keys.extend(keys_after)
+  if event is :change(_, :add(name) | :rename(name) | :alias(name)) { @names.add(name) }
   match @scope {
-    :changed if event is :change(_, _) => @compare_prefixes(keys_before + keys_after)
+    :changed if event is :change(_, _) => @compare(prefixes(keys_before + keys_after))
     :changed | :everything => @compare_all()
     :end => []
   }
 }
 
 // Returns the answers that differ, over every prefix of every name and alias so far.
-pub fn Comparison.compare_all(edit self) -> List<Answers> {
+fn Comparison.compare_all(edit self) -> List<Answers> {
   claim @has_state_of(old self)
   claim fails == python_failed()
   claim if succeeds {
@@ -200,7 +201,7 @@ pub fn Comparison.compare_all(edit self) -> List<Answers> {
     succeeds or Comparison.look_up never called
   }
 
-  @compare_prefixes(@keys.keys())
+  @compare(prefixes(@keys.keys()))
 }
 
 // The last comparison, for when the history has ended. Returns the answers that differ.
@@ -226,7 +227,7 @@ pub fn Comparison.finish(edit self) -> List<Answers> {
     succeeds or Comparison.look_up never called
   }
 
-  @compare_all()
+  @compare(final_texts(@names.keys(), @keys.keys()))
 }
 
 // The history's keys show a name that a side has lost, and the catalog's one that it has made up.
@@ -243,12 +244,15 @@ fn Comparison.keys_of(self, event: Event) -> List<Text> {
   keys
 }
 
-fn Comparison.compare_prefixes(edit self, keys: [Text]) -> List<Answers> {
+fn Comparison.compare(edit self, texts: [Str]) -> List<Answers> {
+  proved require are_distinct(texts)
   claim @has_state_of(old self)
   claim fails == python_failed()
   claim if succeeds {
-    is_compared("") and every key in keys { is_compared(key) }
+    every text in texts { is_looked_up(text) }
   }
+
+  claim before Comparison.look_up(_, typed) { not is_looked_up(typed) }
 
   claim if succeeds {
     are_the_differences(result) and @differences == old @differences + result.size
@@ -261,22 +265,49 @@ fn Comparison.compare_prefixes(edit self, keys: [Text]) -> List<Answers> {
   }
 
   var differing = List<Answers>()
-  texts = prefixes(keys)
-  for at, prefix in texts {
-    invariant every i in 0..at {
-      any Comparison.look_up(_, typed) returned _ { typed == texts[i] }
-    }
+  for at, text in texts {
+    invariant every i in 0..at { is_looked_up(texts[i]) }
+    invariant every i in at..texts.size { not is_looked_up(texts[i]) }
 
-    answers = @look_up(prefix) catch error { fail Interrupted { error, differing } }
+    answers = @look_up(text) catch error { fail Interrupted { error, differing } }
     if answers.differ() { differing.push(answers) }
   }
 
   differing
 }
 
+spec fn are_distinct(texts: [Str]) -> Bool {
+  every j in 0..texts.size {
+    every i in 0..j { texts[i] != texts[j] }
+  }
+}
+
+// Returns the names, and the keys' prefixes and later words, each once and in order.
+fn final_texts(names: [Text], keys: [Text]) -> List<Str> {
+  claim are_distinct(result)
+  claim has_prefixes(result, "") and every key in keys { has_prefixes(result, key) }
+  claim every name in names { result.has(name) }
+  claim every key in keys { has_later_words(result, key) }
+
+  var found = prefixes(keys)
+  for name in names { found.push(name) }
+  for key in keys { found.extend(key.split_text(" ")[1..]) }
+
+  found.sort()
+  found.dedup()
+  found
+}
+
+spec fn has_later_words(texts: [Str], key: Str) -> Bool {
+  every word in key.text_parts(" ")[1..] {
+    any text in texts { text.bytes == word }
+  }
+}
+
 // Returns each prefix once, in order. One that ends in a space is the same as the one before it
 // once it's normalized, so it's left out.
 fn prefixes(keys: [Text]) -> List<Str> {
+  claim are_distinct(result)
   claim has_prefixes(result, "") and every key in keys { has_prefixes(result, key) }
 
   var found: List<Str> = [""]

@@ -1,7 +1,7 @@
 // suggest-check [--top N] [--compare SCOPE] [HISTORY]
 //
 // Plays a history to the older Python autocomplete and to the prefix tree that replaces it, and
-// prints each prefix whose suggestions differ.
+// prints each text whose suggestions differ.
 import cli
 import glue
 import io

@@ -33,7 +33,7 @@ test "typed lines show the suggestions as they change" {
     line 9: "r" suggests
       1.  Ra [1]  0
       2.  Rb [2]  0
-    5 events, 22 lookups compared, no differences
+    5 events, 25 lookups compared, no differences
 
     """
 }
@@ -48,13 +48,16 @@ test "a difference is shown where it arises and at the end, and the run fails" {
     line 1: "b" differs
            old module  score  prefix tree  score
     !  1.  (none)          -  A [1]            0
+    end: "A" differs
+           old module  score  prefix tree  score
+    !  1.  A [1]           0  (none)           -
     end: "a" differs
            old module  score  prefix tree  score
     !  1.  A [1]           0  (none)           -
     end: "b" differs
            old module  score  prefix tree  score
     !  1.  (none)          -  A [1]            0
-    1 event, 6 lookups compared, 4 differences
+    1 event, 7 lookups compared, 5 differences
 
     """
 }
@@ -62,8 +65,32 @@ test "a difference is shown where it arises and at the end, and the run fails" {
 test "the end is compared whatever the scope" {
   Legacy.normalize.answer_next("b")
   expect run("add 1 A\n", ["--compare", "end"]) == 1
-  expect Stdout.out.starts_with("end: \"a\" differs\n")
+  expect Stdout.out.starts_with("end: \"A\" differs\n")
+  expect Stdout.out.contains("end: \"a\" differs\n")
   expect Stdout.out.contains("end: \"b\" differs\n")
+}
+
+test "the end also compares a name as it's written, and its later words" {
+  (name, lookups) = each(("Résumé", 15), ("Annual Report", 28))
+  expect run("add 1 {name}\n") == 0
+  expect Stdout.out == "1 event, {lookups} lookups compared, no differences\n"
+}
+
+test "the end counts a text once, however many names give it" {
+  history = "add 1 tax rent 26\nadd 2 Rents\nadd 3 Rents\nalias 3 RENTS\nalias 2 tax rent 26\n"
+  expect run(history, ["--compare", "end"]) == 0
+  expect Stdout.out == "5 events, 18 lookups compared, no differences\n"
+}
+
+test "texts that look alike are two if their code points differ" {
+  expect run("add 1 é\nadd 2 e\u{301}\n", ["--compare", "end"]) == 0
+  expect Stdout.out == "2 events, 4 lookups compared, no differences\n"
+}
+
+test "the end compares names that are gone, but not one that only unalias gave" {
+  history = "add 1 A-b\nrename 1 C d\nalias 1 É f\nunalias 1 E F\nunalias 1 X y\ndelete 1\n"
+  expect run(history, ["--compare", "everything"]) == 0
+  expect Stdout.out == "6 events, 49 lookups compared, no differences\n"
 }
 
 test "a difference in typed text alone fails the run" {
@@ -73,14 +100,14 @@ test "a difference in typed text alone fails the run" {
     line 2: "a" differs
            old module  score  prefix tree  score
     !  1.  (none)          -  A [1]            0
-    1 event, 3 lookups compared, 1 difference
+    1 event, 4 lookups compared, 1 difference
 
     """
 }
 
 test "a byte-order mark, CR LF and an unended last line lose no event" {
   expect run("\u{feff}add 1 A\r\npick 1\r\nage", ["--compare", "end"]) == 0
-  expect Stdout.out == "3 events, 2 lookups compared, no differences\n"
+  expect Stdout.out == "3 events, 3 lookups compared, no differences\n"
 }
 
 test "a history whose lines end in CR alone isn't taken for one long comment" {
@@ -129,7 +156,7 @@ test "there's no limit on a name as it's written, on unalias or on typed text" {
   expect run(history, ["--compare", "end"]) == 0
   expect Stdout.out == """
     line 3: "{typed}" suggests nothing
-    2 events, 502 lookups compared, no differences
+    2 events, 503 lookups compared, no differences
 
     """
 }

@@ -73,7 +73,7 @@ for heading, indent in functions:
 def check_late_fault(*edit, shown):
     """The edit spoils the last lookup, which is of "b". The earlier ones are made to differ."""
     stopped = run(("self.score = 0", "self.score = 8"), edit)
-    assert re.findall('end: "(.*)" differs', stopped.stdout) == ["", "a"], (edit, stopped)
+    assert re.findall('end: "(.*)" differs', stopped.stdout) == ["", "A", "B", "a"], (edit, stopped)
     assert stopped.returncode == 3 and shown in stopped.stderr, (edit, stopped)
 
 

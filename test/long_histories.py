@@ -49,14 +49,14 @@ def normalized(text):
 
 
 def model(lines, top):
-    """Returns what the `type` lines should print, and every key that the history gave an entry."""
-    entries, printed, keys = {}, [], set()
+    """Returns what the `type` lines should print, and every name that the history gave an entry."""
+    entries, printed, names = {}, [], set()
     for number, line in enumerate(lines, 1):
         verb, _, rest = line.partition(" ")
         id, _, name = rest.partition(" ")
         key, entry = normalized(name), entries.get(id)
         if verb in ("add", "rename", "alias"):
-            keys.add(key)
+            names.add(name)
         match verb:
             case "add":
                 entries[id] = SimpleNamespace(name=name, key=key, aliases=[], score=0, shown=True)
@@ -78,7 +78,7 @@ def model(lines, top):
             case "type":
                 rows = suggestions(entries, normalized(rest))[:top]
                 printed += [f'line {number}: "{rest}" suggests{"" if rows else " nothing"}', *rows]
-    return printed, keys
+    return printed, names
 
 
 def suggestions(entries, prefix):
@@ -96,7 +96,7 @@ def check(lines, *options, top=5):
     run = subprocess.run(command, input="\n".join(lines), capture_output=True, encoding="utf-8")
     assert run.returncode == 0, run.stdout[-2000:] + run.stderr
     *printed, summary = run.stdout.splitlines()
-    expected, keys = model(lines, top)
+    expected, names = model(lines, top)
     for got, wanted in zip(printed, expected, strict=True):
         assert got.split() == wanted.split(), (got, wanted)  # The model doesn't line up columns.
 
@@ -104,8 +104,10 @@ def check(lines, *options, top=5):
     assert summary.startswith(f"{len(lines) - typed:,} events, "), summary
     assert summary.endswith(" lookups compared, no differences"), summary
     if "end" in options:
+        keys = {normalized(name) for name in names}
         prefixes = {key[:end].rstrip() for key in keys for end in range(len(key) + 1)}
-        assert f" {len(prefixes) + typed:,} lookups" in summary, (summary, len(prefixes), typed)
+        texts = prefixes | names | {word for key in keys for word in key.split()[1:]}
+        assert f" {len(texts) + typed:,} lookups" in summary, (summary, len(texts), typed)
 
 
 check(history(entries=150, changes=2_000, agings=20))

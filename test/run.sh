@@ -27,7 +27,7 @@ line 14: "re" suggests
 line 19: "RÉ" suggests
   1.  Receipts [rec]         100
   2.  Résumé Template [res]    0
-14 events, 395 lookups compared, no differences
+14 events, 405 lookups compared, no differences
 END
 expect_exit 0 "$PROGRAM" --top 3 "$example"
 diff expected out
