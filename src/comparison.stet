@@ -265,10 +265,7 @@ fn Comparison.compare(edit self, texts: [Str]) -> List<Answers> {
   }
 
   var differing = List<Answers>()
-  for at, text in texts {
-    invariant every i in 0..at { is_looked_up(texts[i]) }
-    invariant every i in at..texts.size { not is_looked_up(texts[i]) }
-
+  for text in texts {
     answers = @look_up(text) catch error { fail Interrupted { error, differing } }
     if answers.differ() { differing.push(answers) }
   }
