@@ -65,7 +65,7 @@ Each is looked up and counted once there, however many names give it. Texts are 
 
 The names come from the history itself, so one that either side loses is still compared. Any other text, such as part of a later word, is only compared by a `type` line. It also takes one to compare a written name or a later word before the end, such as while an entry that's later deleted is still there.
 
-Each lookup costs the Python module a full scan, and that sets the pace. A history of 1,000 entries and 5,000 more events took 45 seconds by default. One of 5,000 entries and 50,000 events took 100 seconds with `--compare end`. The time also grows with the square of a name's length, and each change to an entry takes time for every alias that it has.
+Each lookup costs the Python module a full scan, and that sets the pace. A history of 1,000 entries and 5,000 more events took 70 seconds by default. One of 3,000 entries and 10,000 more events took 36 seconds with `--compare end`. The time also grows with the square of a name's length, and each change to an entry takes time for every alias that it has.
 
 ## What's proved
 The proofs hold whatever Python answers, and "normalized" means what its function returned for that text. They say nothing about a run that panics, is killed or can't write its output. None of those exits with 0 or 1.
