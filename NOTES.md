@@ -1,13 +1,21 @@
 # Notes
 
+## Open questions
+- A module's own normalization can give a text that no `type` line can hold, such as one that starts with a space. `type TEXT` would then look up another text, so rule 8 couldn't hold, and `--shrink` says `can't be reproduced`. Should it cut anyway if that other text differs too?
+- Reports replace control characters, but a cut-down history has to keep them to be your own lines. So `--shrink` can send a history's escapes to the terminal. Is that all right?
+
 ## Rules that must always hold
 1. Suggestions come highest score first, and equal scores come in alphabetical order.
 2. No entry is left out while a worse one is shown, or while there's room for it. So hiding an entry brings up the next best at once.
 3. An entry appears only once, however many of its aliases match.
 4. I only see entries that match what I typed, with their current name and score, and never a hidden or deleted one.
-5. Text is normalized exactly as the older module does it.
-6. If the two disagree on a prefix, on a name as I wrote it or on a later word of it, I'm shown it with both sides' scores, and the run doesn't pass. When the history ends, all of those are compared for every name and alias that it gave, even if it's gone or one side has lost it.
+5. Text is normalized exactly as the older module does it, or with `--module`, as that one does.
+6. If the two disagree on a prefix, on a name as I wrote it or on a later word of it, I'm shown it with both sides' scores, and the run doesn't pass. When the history ends, all of those are compared for every name and alias that it gave, even if it's gone or one side has lost it. With `--shrink`, the run stops at the first difference.
 7. A well-formed event is refused exactly when its id is wrong or its name is too long, and then it changes nothing. Any other does only what README.md says. A change to one entry leaves the others alone.
+8. A cut-down history, apart from its last `type` line and comments, is my own lines in their order. Saved and run with the same module, the same `--top` and `--compare end`, it differs on the same text, with the scores that its comments give.
+9. It would no longer do so without any one line, any two lines that are next to each other, or all the events of any one entry.
+10. A run passes with `--shrink` exactly when it passes without, and a difference that it finds is always shown with both sides' scores.
+11. A module that I name gets no more access to the machine than the built-in one has.
 
 ## Other rules
 - A pick adds 100. Aging halves every score, rounding down, and happens when the history says so, not by the clock.
@@ -18,7 +26,10 @@
 - A hidden entry can still be picked, renamed and given aliases, and its score ages.
 - Two entries may have the same name. An id may be used again once it's deleted, and then starts afresh.
 - An unknown id, adding one that's in use, or a name that's too long stops the run at that line with no verdict. If both the id and the name are wrong, the message is about the id.
-- An exception in Python, or an answer of the wrong type, also stops the run with no verdict, after the differences found so far are shown.
+- An exception in Python, or an answer of the wrong type, also stops the run with no verdict, after the differences found so far are shown. In a trial of `--shrink`, it only means that the trial doesn't show the difference.
 - Hiding a hidden entry, showing a visible one, repeating an alias and removing one that isn't there do nothing. Aliases are compared in their normalized form.
 - Typed text with no letters or digits matches every entry. A space at its end is ignored.
-- A difference is reported, and counted, each time that its text is compared. The differences at one place come in code point order of their texts, so "Rent" is before "r".
+- Without `--shrink`, a difference is reported, and counted, each time that its text is compared. The differences at one place come in code point order of their texts, so "Rent" is before "r".
+- `--module`'s file is read and loaded before the history is opened, so its error comes first. It's loaded as an import of `autocomplete` would load it, so it may have a byte-order mark, and its `__main__` block doesn't run.
+- When `--shrink` leaves out an entry, an id that's added again after its `delete` is another entry.
+- The white space that's taken off a kept line is what any run ignores. A no-break space at the end of a name is part of the name, and stays.
