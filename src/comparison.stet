@@ -103,7 +103,7 @@ pub fn Comparison.look_up(edit self, typed: Str) -> Answers {
   claim @has_state_of(old self)
   claim fails == python_failed()
 
-  from_tree = replacement.suggest(@catalog, typed)
+  from_tree = replacement.suggest(@catalog, typed, @scanner)
   answers = Answers { typed, from_scan: @scanner.suggest(typed, @limit), from_tree }
   @lookups += 1
   if answers.differ() { @differences += 1 }
@@ -113,19 +113,19 @@ pub fn Comparison.look_up(edit self, typed: Str) -> Answers {
 // Returns the answers that differ after the event.
 pub fn Comparison.apply(edit self, event: Event) -> List<Answers> {
   // Both sides and the roster get this event, once, and nothing else changes them.
-  claim before replacement.apply(entries, given) {
+  claim before replacement.apply(entries, given, _) {
     given == event and identical(entries, old @catalog)
   }
 
-  claim before Roster.apply(names, given) { given == event and identical(names, old @roster) }
+  claim before Roster.apply(names, given, _) { given == event and identical(names, old @roster) }
   claim before Scanner.apply(_, given) {
     given == event and replacement.apply returned _ and not Scanner.apply called
   }
 
   claim if succeeds {
     Scanner.apply returned _
-      and (any replacement.apply(entries, _) returned _ { identical(entries, @catalog) })
-      and any Roster.apply(names, _) returned _ { identical(names, @roster) }
+      and (any replacement.apply(entries, _, _) returned _ { identical(entries, @catalog) })
+      and any Roster.apply(names, _, _) returned _ { identical(names, @roster) }
   }
 
   claim before Comparison.look_up(_, _) { Scanner.apply returned _ }
@@ -164,9 +164,9 @@ pub fn Comparison.apply(edit self, event: Event) -> List<Answers> {
   }
 
   keys_before = @keys_of(event)
-  replacement.apply(edit @catalog, event)  // This goes first, since it may refuse the event.
+  replacement.apply(edit @catalog, event, @scanner)  // This goes first, since it may refuse.
   @scanner.apply(event)
-  @roster.apply(event)
+  @roster.apply(event, @scanner)
   @events += 1
 
   keys_after = @keys_of(event)

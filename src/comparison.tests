@@ -1,6 +1,5 @@
 import ./history { Change, Problem }
 import ./model { Model }
-import ./scanner { Legacy }
 
 expect prefixes([]) == [""]
 expect prefixes(["ab", "a c", "", "ab"]) == ["", "a", "a c", "ab"]
@@ -48,7 +47,7 @@ test "what's left under a former name is found" {
 }
 
 // The tree is the first to normalize an event's name, and is told that it's "ab" again.
-fn lose_next_name() { Legacy.normalize.answer_next("ab") }
+fn lose_next_name() { Scanner.normalize.answer_next("ab") }
 
 test "a name that the tree loses is still compared" {
   scope = each(Scope.all)

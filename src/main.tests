@@ -1,6 +1,6 @@
 // These run the real main, with the real Python module, on a simulated machine.
 import system { FakeDisk, FakeEnv, FakeLog, FakeStdout }
-import ./scanner { Legacy, Scanner }
+import ./scanner { Scanner }
 
 with Env = FakeEnv.new(),
   Fs, Disk = FakeDisk.new(),
@@ -39,7 +39,7 @@ test "typed lines show the suggestions as they change" {
 }
 
 test "a difference is shown where it arises and at the end, and the run fails" {
-  Legacy.normalize.answer_next("b")  // The tree now files "A" under the wrong key.
+  Scanner.normalize.answer_next("b")  // The tree now files "A" under the wrong key.
   expect run("add 1 A\n") == 1
   expect Stdout.out == """
     line 1: "a" differs
@@ -63,7 +63,7 @@ test "a difference is shown where it arises and at the end, and the run fails" {
 }
 
 test "the end is compared whatever the scope" {
-  Legacy.normalize.answer_next("b")
+  Scanner.normalize.answer_next("b")
   expect run("add 1 A\n", ["--compare", "end"]) == 1
   expect Stdout.out.starts_with("end: \"A\" differs\n")
   expect Stdout.out.contains("end: \"a\" differs\n")
@@ -166,7 +166,7 @@ test "a wrong option is refused" {
 }
 
 test "an exception in Python isn't taken for agreement" {
-  Legacy.normalize.answer_next(glue.LibraryError { message: "KeyError" })
+  Scanner.normalize.answer_next(glue.LibraryError { message: "KeyError" })
   expect run("add 1 A\n") == 3 and Stdout.out == ""
   expect Log.lines == ["suggest-check: line 1: the old module failed: KeyError"]
 }

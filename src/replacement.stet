@@ -4,11 +4,11 @@ import glue
 import ./catalog { Catalog, Entry }
 import ./history { Change, Event, Problem, max_name_length }
 import ./ranking { Label, Suggestion }
-import ./scanner { Legacy, Row, normalized_to, python_failed }
+import ./scanner { Row, Scanner, normalized_to, python_failed }
 
 const pick_points = 100
 
-pub fn apply(edit catalog: Catalog, event: Event) {
+pub fn apply(edit catalog: Catalog, event: Event, scanner: Scanner) {
   claim if fails { identical(catalog, old catalog) }
   claim if succeeds and event is :change(id, :hide) {
     catalog.entries.get(id) is some(entry) and entry.is_hidden
@@ -30,7 +30,7 @@ pub fn apply(edit catalog: Catalog, event: Event) {
     or fails Problem.id_in_use
     or fails Problem.unknown_id
     or fails Problem.name_too_long
-    or Legacy.normalize failed _
+    or Scanner.normalize failed _
   claim python_failed() == (fails glue.LibraryError)
 
   claim if succeeds and event is :change(id, change) {
@@ -50,7 +50,7 @@ pub fn apply(edit catalog: Catalog, event: Event) {
 
   match event {
     :age => catalog.age()
-    :change(id, change) => match changed(id, catalog.entries.get(id), change) {
+    :change(id, change) => match changed(id, catalog.entries.get(id), change, scanner) {
       some(entry) => catalog.put(entry)
       none => catalog.delete(id)
     }
@@ -60,7 +60,7 @@ pub fn apply(edit catalog: Catalog, event: Event) {
 // The limit is the one in README.md, and is deliberately not taken from the code.
 spec fn gives_long_name(event: Event) -> Bool {
   event is :change(_, :add(name) | :rename(name) | :alias(name))
-    and any Legacy.normalize(text) returned key { text == name and key.char_count() > 500 }
+    and any Scanner.normalize(_, text) returned key { text == name and key.char_count() > 500 }
 }
 
 // What a change does to its entry, and that it does nothing more. The numbers here and in
@@ -94,7 +94,7 @@ spec fn is_named(entry: Entry, id: Str, name: Str) -> Bool {
 // The only thing that changes is whether the normalized name is an alias.
 spec fn sets_alias(was: Entry, now: Entry, name: Str, is_alias: Bool) -> Bool {
   now == Entry { ..was, aliases: now.aliases }
-    and any Legacy.normalize(text) returned key {
+    and any Scanner.normalize(_, text) returned key {
       text == name and every alias: Text {
         now.aliases.has(alias) == if alias == key { is_alias } else { was.aliases.has(alias) }
       }
@@ -112,19 +112,19 @@ spec fn is_halved(before: Map<Text, Entry>, after: Map<Text, Entry>) -> Bool {
 }
 
 // Returns the entry as it is after the change, or none if it's gone.
-fn changed(id: Str, take before: Entry?, change: Change) -> Entry? {
+fn changed(id: Str, take before: Entry?, change: Change, scanner: Scanner) -> Entry? {
   var entry = before else {
     :add(name) = change else fail Problem.unknown_id
-    return Entry { suggestion: Suggestion { score: 0, label: label(id, name) } }
+    return Entry { suggestion: Suggestion { score: 0, label: label(id, name, scanner) } }
   }
 
   match change {
     :add(_) => fail Problem.id_in_use
     :pick => entry.suggestion.score += pick_points
-    :rename(name) => entry.suggestion.label = label(id, name)
-    :alias(name) => entry.aliases.push_unique(checked_key(name))
+    :rename(name) => entry.suggestion.label = label(id, name, scanner)
+    :alias(name) => entry.aliases.push_unique(checked_key(name, scanner))
     :unalias(name) => {
-      key = Legacy.normalize(name)
+      key = scanner.normalize(name)
       entry.aliases.retain(alias => alias != key)
     }
     :hide => entry.is_hidden = true
@@ -135,28 +135,28 @@ fn changed(id: Str, take before: Entry?, change: Change) -> Entry? {
   entry
 }
 
-fn label(id: Str, name: Str) -> Frozen<Label> {
-  Frozen.of(Label { id, name, key: checked_key(name) })
+fn label(id: Str, name: Str, scanner: Scanner) -> Frozen<Label> {
+  Frozen.of(Label { id, name, key: checked_key(name, scanner) })
 }
 
-fn checked_key(name: Str) -> Text {
-  key = Legacy.normalize(name)
+fn checked_key(name: Str, scanner: Scanner) -> Text {
+  key = scanner.normalize(name)
   if key.char_count() > max_name_length { fail Problem.name_too_long }
   key
 }
 
-pub fn suggest(catalog: Catalog, typed: Str) -> List<Row> {
+pub fn suggest(catalog: Catalog, typed: Str, scanner: Scanner) -> List<Row> {
   claim fails == python_failed()
   claim if succeeds { is_answer(catalog.entries, typed, catalog.limit(), result) }
 
-  catalog.suggest(Legacy.normalize(typed)).map(item => {
+  catalog.suggest(scanner.normalize(typed)).map(item => {
     Row { id: item.label.id, name: item.label.name, score: item.score }
   })
 }
 
 // The rows are the best for the typed text, as the older module normalizes it.
 pub spec fn is_answer(entries: Map<Text, Entry>, typed: Str, limit: Int, rows: [Row]) -> Bool {
-  any Legacy.normalize(text) returned prefix {
+  any Scanner.normalize(_, text) returned prefix {
     text == typed and are_best(entries, prefix, limit, rows)
   }
 }

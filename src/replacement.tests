@@ -1,16 +1,17 @@
 // Applies events that are written as in a history, with "; " between them.
 fn after(events: Str) -> Catalog {
+  scanner = Scanner.new()
   var catalog = Catalog.new(2)
   for line in events.split(';') {
     :event(event) = history.parse_line(line) else panic("these tests only have events")
-    apply(edit catalog, event)
+    apply(edit catalog, event, scanner)
   }
 
   catalog
 }
 
 fn shown(events: Str, typed: Str) -> Text {
-  suggest(after(events), typed).map(row => "{row.name}={row.score}").join(" ")
+  suggest(after(events), typed, Scanner.new()).map(row => "{row.name}={row.score}").join(" ")
 }
 
 // Ties ignore case and accents.

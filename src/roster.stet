@@ -1,7 +1,7 @@
 // The names that the history has given each entry, in their normalized form. They're worked out
 // from the events alone, so that a name is still compared when one side has lost it.
 import ./history { Change, Event }
-import ./scanner { Legacy, normalized_to, python_failed }
+import ./scanner { Scanner, normalized_to, python_failed }
 
 pub data Names { key: Text, aliases: Set<Text> = Set() }
 
@@ -22,7 +22,7 @@ pub fn Roster.keys_of(self, id: Str) -> List<Text> {
 }
 
 // A name is recorded even if its id is new here. Refusing a wrong id is left to the caller.
-pub fn Roster.apply(edit self, event: Event) {
+pub fn Roster.apply(edit self, event: Event, scanner: Scanner) {
   claim fails == python_failed()
 
   // Each name that's given is recorded.
@@ -41,10 +41,10 @@ pub fn Roster.apply(edit self, event: Event) {
   :change(id, change) = event else return
   edit names = @entries.get_or_insert(id, Names { key: "" })
   match change {
-    :add(name) => names = Names { key: Legacy.normalize(name) }
-    :rename(name) => names.key = Legacy.normalize(name)
-    :alias(name) => names.aliases.add(Legacy.normalize(name))
-    :unalias(name) => names.aliases.swap_remove(Legacy.normalize(name))
+    :add(name) => names = Names { key: scanner.normalize(name) }
+    :rename(name) => names.key = scanner.normalize(name)
+    :alias(name) => names.aliases.add(scanner.normalize(name))
+    :unalias(name) => names.aliases.swap_remove(scanner.normalize(name))
     :delete => _ = @entries.swap_remove(id)
     :pick | :hide | :show => {}
   }

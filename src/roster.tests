@@ -2,12 +2,13 @@ import ./history { Change }
 
 // The keys of entry 1 after the changes. Entry 2 has to be left alone.
 fn keys_after(changes: [Change]) -> Text {
+  scanner = Scanner.new()
   var roster = Roster.new()
-  roster.apply(:change("1", :add("Apple")))
-  roster.apply(:change("2", :add("Other")))
-  for change in changes { roster.apply(:change("1", change)) }
+  roster.apply(:change("1", :add("Apple")), scanner)
+  roster.apply(:change("2", :add("Other")), scanner)
+  for change in changes { roster.apply(:change("1", change), scanner) }
 
-  roster.apply(:age)
+  roster.apply(:age, scanner)
   expect roster.keys_of("2") == ["other"]
   roster.keys_of("1").sorted().join(" ")
 }

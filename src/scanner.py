@@ -35,11 +35,6 @@ def checked_row(entry):
     return Row(checked_text(entry.id), checked_text(entry.name), entry.score)
 
 
-@reported
-def normalize(text):
-    return checked_text(autocomplete.normalize(text))
-
-
 class Scanner:
     def __init__(self):
         self.old = autocomplete.Autocomplete()
@@ -48,6 +43,10 @@ class Scanner:
     @reported
     def new():
         return Scanner()
+
+    @reported
+    def normalize(self, text):
+        return checked_text(autocomplete.normalize(text))
 
     @reported
     def apply(self, event):

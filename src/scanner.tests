@@ -1,24 +1,25 @@
 // These call the real Python module.
 import unicode
 
-expect Legacy.normalize("  Café   REPORT ") == "cafe report"
-expect Legacy.normalize("Cafe\u{301}") == "cafe"
-expect Legacy.normalize("Q1/Q2—plan (draft)") == "q1 q2 plan draft"
-expect Legacy.normalize("O'Brien’s Straße") == "obriens strasse"
-expect Legacy.normalize("Oﬃce™ ２") == "officetm 2"
-expect Legacy.normalize("会議 Отчёт") == "会議 отчет"
-expect Legacy.normalize("?!") == ""
+expect Scanner.new().normalize("  Café   REPORT ") == "cafe report"
+expect Scanner.new().normalize("Cafe\u{301}") == "cafe"
+expect Scanner.new().normalize("Q1/Q2—plan (draft)") == "q1 q2 plan draft"
+expect Scanner.new().normalize("O'Brien’s Straße") == "obriens strasse"
+expect Scanner.new().normalize("Oﬃce™ ２") == "officetm 2"
+expect Scanner.new().normalize("会議 Отчёт") == "会議 отчет"
+expect Scanner.new().normalize("?!") == ""
 
 // These marks are vowels, and belong to their words.
-expect Legacy.normalize("किताब วัน") == "किताब วัน"
+expect Scanner.new().normalize("किताब วัน") == "किताब วัน"
 
 test "no mark makes or starts a word without a letter or a digit" {
+  scanner = Scanner.new()
   for point in 0..0x110000 {
     mark = Char.of(u32(point)) else continue
     if not unicode.category(mark).label.starts_with("M") { continue }
     if mark == '\u{345}' { continue }  // Case folding turns this one into the letter iota.
 
-    expect Legacy.normalize("{mark} ⭐{mark}{mark} a -{mark}b") == "a b"
+    expect scanner.normalize("{mark} ⭐{mark}{mark} a -{mark}b") == "a b"
   }
 }
 
@@ -26,24 +27,26 @@ type ShortText = Text where it.size <= 64
 
 // The comparison types the prefixes of normalized names, and relies on this to reach every branch.
 test "a prefix of normalized text is normalized, apart from a space at its end" (text: ShortText) {
-  key = Legacy.normalize(text)
+  scanner = Scanner.new()
+  key = scanner.normalize(text)
   var prefix = ""
   for char in key.chars {
     prefix.push_char(char)
-    expect Legacy.normalize(prefix) == prefix.trim_suffix(" ")
+    expect scanner.normalize(prefix) == prefix.trim_suffix(" ")
   }
 }
 
 // Generated text only reaches a few of the characters that decompose or fold into others.
 test "normalizing again changes nothing, for any character" {
+  scanner = Scanner.new()
   for first in 0..0x110000 by 0x1000 {
     var text = ""
     for point in first..first + 0x1000 {
       if Char.of(u32(point)) is some(char) { text.push_char(char) }
     }
 
-    key = Legacy.normalize(text)
-    expect Legacy.normalize(key) == key
+    key = scanner.normalize(text)
+    expect scanner.normalize(key) == key
   }
 }
 
