@@ -30,6 +30,9 @@ line 6: "re" differs
 
 It exits with 0 if the two agree, 1 if they differ, 2 for a mistake in the history or the options, and 3 if the Python module raises an exception or returns something that can't be compared, such as a score of 12.5.
 
+## Your own copy of the module
+`--module FILE` checks the Python source in FILE in place of legacy/autocomplete.py. It's called in just the same way, and both sides normalize by it. It runs in the same sandbox, without your files or the network, and what it prints goes to standard error. The exit code is 2 if FILE can't be read or isn't UTF-8, and 3 if loading it fails.
+
 ## A history
 The history is a UTF-8 file, or standard input. Its lines end with LF or CR LF, and any other line break inside one is refused. An ID is one word, and a NAME is the rest of the line. Blank lines and lines that start with `#` are skipped.
 

@@ -75,7 +75,7 @@ spec fn are_the_differences(found: [Answers]) -> Bool {
     }
 }
 
-pub fn Comparison.new(limit: Limit, scope: Scope) -> Comparison {
+pub fn Comparison.new(limit: Limit, scope: Scope, source: Text? = none) -> Comparison {
   claim if succeeds { result.limit == limit and result.scope == scope }
   claim if succeeds {
     result.catalog.entries.is_empty() and result.differences == 0
@@ -83,7 +83,7 @@ pub fn Comparison.new(limit: Limit, scope: Scope) -> Comparison {
 
   claim fails == python_failed()
 
-  Comparison { limit, scope, catalog: Catalog.new(limit), scanner: Scanner.new() }
+  Comparison { limit, scope, catalog: Catalog.new(limit), scanner: Scanner.new(source) }
 }
 
 pub fn Comparison.look_up(edit self, typed: Str) -> Answers {

@@ -1,4 +1,4 @@
-// suggest-check [--top N] [--compare SCOPE] [HISTORY]
+// suggest-check [--top N] [--compare SCOPE] [--module FILE] [HISTORY]
 //
 // Plays a history to the older Python autocomplete and to the prefix tree that replaces it, and
 // prints each text whose suggestions differ.
@@ -22,11 +22,15 @@ data Options {
   history: cli.File?,
   top: Limit = 5,             // how many suggestions the search box shows
   compare: Scope = :changed,  // which prefixes to compare after each event
+  module: cli.File?,          // a Python file to check in place of the built-in module
 }
 
 Options is cli.Cli {
-  history as "HISTORY", top as "-n --top N", compare as "--compare"
+  history as "HISTORY", top as "-n --top N", compare as "--compare", module as "--module FILE"
 }
+
+// The file is read here, and Python only gets its text, so the sandbox needs no access to it.
+fn read_module(file: cli.File?) -> Text? { io.read_text((try file).path()) }
 
 fn print(text: Str) {
   claim Console.print(text.trim_suffix("\n")) called
@@ -156,7 +160,8 @@ spec fn history_failed() -> Bool {
 }
 
 spec fn promised_exit_code() -> Int {
-  if python_failed() { 3 } else if history_failed() { 2 } else if has_difference() { 1 } else { 0 }
+  input_failed = (io.read_text failed _) or history_failed()
+  if python_failed() { 3 } else if input_failed { 2 } else if has_difference() { 1 } else { 0 }
 }
 
 fn main() -> u8 {
@@ -187,7 +192,8 @@ fn main() -> u8 {
   claim cli.read failed _ or result == promised_exit_code()
 
   options = cli.read<Options>("suggest-check") catch e { return cli.report(e) }
-  var comparison = Comparison.new(options.top, options.compare) catch error {
+  source = read_module(options.module) catch e { return io.report(2, "suggest-check: {e}") }
+  var comparison = Comparison.new(options.top, options.compare, source) catch error {
     return report_exception("start", error)
   }
 

@@ -1,6 +1,6 @@
 // Applies events that are written as in a history, with "; " between them.
 fn after(events: Str) -> Catalog {
-  scanner = Scanner.new()
+  scanner = Scanner.new(none)
   var catalog = Catalog.new(2)
   for line in events.split(';') {
     :event(event) = history.parse_line(line) else panic("these tests only have events")
@@ -11,7 +11,7 @@ fn after(events: Str) -> Catalog {
 }
 
 fn shown(events: Str, typed: Str) -> Text {
-  suggest(after(events), typed, Scanner.new()).map(row => "{row.name}={row.score}").join(" ")
+  suggest(after(events), typed, Scanner.new(none)).map(row => "{row.name}={row.score}").join(" ")
 }
 
 // Ties ignore case and accents.

@@ -2,7 +2,7 @@ import ./history { Change }
 
 // The keys of entry 1 after the changes. Entry 2 has to be left alone.
 fn keys_after(changes: [Change]) -> Text {
-  scanner = Scanner.new()
+  scanner = Scanner.new(none)
   var roster = Roster.new()
   roster.apply(:change("1", :add("Apple")), scanner)
   roster.apply(:change("2", :add("Other")), scanner)

@@ -1,9 +1,12 @@
 """Passes the calls of scanner.stet on to the older module, and decides nothing itself."""
 
 import functools
+import importlib.util
+import sys
 
-import autocomplete
 from stet import Change, Event, Row
+
+BUILT_IN = importlib.util.find_spec("autocomplete")
 
 
 def reported(function):
@@ -35,18 +38,33 @@ def checked_row(entry):
     return Row(checked_text(entry.id), checked_text(entry.name), entry.score)
 
 
+def compiled(source):
+    if source is None:
+        return BUILT_IN.loader.get_code(BUILT_IN.name)
+    # An import compiles bytes too, which is what allows a byte-order mark.
+    return compile(source.encode("utf-8"), "<--module>", "exec")
+
+
+def load(source):
+    """Imports the source in the built-in module's place."""
+    module = sys.modules[BUILT_IN.name] = importlib.util.module_from_spec(BUILT_IN)
+    exec(compiled(source), vars(module))
+    return module
+
+
 class Scanner:
-    def __init__(self):
-        self.old = autocomplete.Autocomplete()
+    def __init__(self, source):
+        self.module = load(source)
+        self.old = self.module.Autocomplete()
 
     @staticmethod
     @reported
-    def new():
-        return Scanner()
+    def new(source):
+        return Scanner(source)
 
     @reported
     def normalize(self, text):
-        return checked_text(autocomplete.normalize(text))
+        return checked_text(self.module.normalize(text))
 
     @reported
     def apply(self, event):

@@ -1,4 +1,5 @@
-// The older Python module, legacy/autocomplete.py. scanner.py answers this port by calling it.
+// The older Python module, legacy/autocomplete.py, or the user's copy of it. scanner.py answers
+// this port by calling it.
 import glue
 import ./history { Event }
 
@@ -9,7 +10,8 @@ pub data Row { id: Text, name: Text, score: Int }
 pub foreign type Scanner
 
 pub port Legacy {
-  Scanner.new() -> Scanner fails glue.LibraryError
+  // Loads the module with this source, or else the built-in one.
+  Scanner.new(source: Text?) -> Scanner fails glue.LibraryError
 
   // The tree uses this too, since a copy in Stet would drift from Python's Unicode tables.
   Scanner.normalize(self, text: Str) readonly -> Text fails glue.LibraryError

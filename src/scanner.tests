@@ -1,19 +1,19 @@
 // These call the real Python module.
 import unicode
 
-expect Scanner.new().normalize("  Café   REPORT ") == "cafe report"
-expect Scanner.new().normalize("Cafe\u{301}") == "cafe"
-expect Scanner.new().normalize("Q1/Q2—plan (draft)") == "q1 q2 plan draft"
-expect Scanner.new().normalize("O'Brien’s Straße") == "obriens strasse"
-expect Scanner.new().normalize("Oﬃce™ ２") == "officetm 2"
-expect Scanner.new().normalize("会議 Отчёт") == "会議 отчет"
-expect Scanner.new().normalize("?!") == ""
+expect Scanner.new(none).normalize("  Café   REPORT ") == "cafe report"
+expect Scanner.new(none).normalize("Cafe\u{301}") == "cafe"
+expect Scanner.new(none).normalize("Q1/Q2—plan (draft)") == "q1 q2 plan draft"
+expect Scanner.new(none).normalize("O'Brien’s Straße") == "obriens strasse"
+expect Scanner.new(none).normalize("Oﬃce™ ２") == "officetm 2"
+expect Scanner.new(none).normalize("会議 Отчёт") == "会議 отчет"
+expect Scanner.new(none).normalize("?!") == ""
 
 // These marks are vowels, and belong to their words.
-expect Scanner.new().normalize("किताब วัน") == "किताब วัน"
+expect Scanner.new(none).normalize("किताब วัน") == "किताब วัน"
 
 test "no mark makes or starts a word without a letter or a digit" {
-  scanner = Scanner.new()
+  scanner = Scanner.new(none)
   for point in 0..0x110000 {
     mark = Char.of(u32(point)) else continue
     if not unicode.category(mark).label.starts_with("M") { continue }
@@ -27,7 +27,7 @@ type ShortText = Text where it.size <= 64
 
 // The comparison types the prefixes of normalized names, and relies on this to reach every branch.
 test "a prefix of normalized text is normalized, apart from a space at its end" (text: ShortText) {
-  scanner = Scanner.new()
+  scanner = Scanner.new(none)
   key = scanner.normalize(text)
   var prefix = ""
   for char in key.chars {
@@ -38,7 +38,7 @@ test "a prefix of normalized text is normalized, apart from a space at its end" 
 
 // Generated text only reaches a few of the characters that decompose or fold into others.
 test "normalizing again changes nothing, for any character" {
-  scanner = Scanner.new()
+  scanner = Scanner.new(none)
   for first in 0..0x110000 by 0x1000 {
     var text = ""
     for point in first..first + 0x1000 {
@@ -51,7 +51,7 @@ test "normalizing again changes nothing, for any character" {
 }
 
 test "the older module ranks by score, and lists an entry once" {
-  var scanner = Scanner.new()
+  var scanner = Scanner.new(none)
   scanner.apply(:change("1", :add("Rent")))
   scanner.apply(:change("2", :add("Review")))
   scanner.apply(:change("3", :add("récap")))
@@ -66,6 +66,6 @@ test "the older module ranks by score, and lists an entry once" {
 }
 
 test "an exception in Python comes back as a failure" {
-  var scanner = Scanner.new()
+  var scanner = Scanner.new(none)
   expect scanner.apply(:change("nobody", :pick)) fails glue.LibraryError { .. }
 }

@@ -48,3 +48,11 @@ expect_text err 'no such file or folder'
 
 expect_exit 0 "$PROGRAM" --help
 expect_text out usage
+
+# A module of one's own stays in the sandbox, and can't even read the files that are named.
+for attempt in 'open("twice")' 'open("live.py")' 'open("made", "w")' 'os.fork()' \
+  'socket.create_server(("127.0.0.1", 0))'; do
+  echo "import os, socket; $attempt" > live.py
+  expect_exit 3 "$PROGRAM" --module live.py twice
+  expect_text err 'start: the old module failed: "PermissionError'
+done

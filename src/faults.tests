@@ -1,0 +1,15 @@
+// The source of the older module, with faults planted in it.
+const original: [u8] = embed "../legacy/autocomplete.py"
+
+// Replaces each pair's first text by its second.
+pub fn patched(edits: [(Str, Str)]) -> Text {
+  var source = original.utf8_lossy()
+  for (right, wrong) in edits {
+    expect source.count(right) == 1
+    source = source.replace(right, wrong)
+  }
+
+  source
+}
+
+pub fn rounds_up() -> Text { patched([("score //= 2", "score = (entry.score + 1) // 2")]) }
