@@ -2,11 +2,14 @@
 
 import functools
 import importlib.util
+import os
 import sys
+import threading
 
 from stet import Change, Event, Row
 
 BUILT_IN = importlib.util.find_spec("autocomplete")
+LOADING = threading.Lock()
 
 
 def reported(function):
@@ -38,6 +41,7 @@ def checked_row(entry):
     return Row(checked_text(entry.id), checked_text(entry.name), entry.score)
 
 
+@functools.lru_cache(maxsize=1)
 def compiled(source):
     if source is None:
         return BUILT_IN.loader.get_code(BUILT_IN.name)
@@ -45,10 +49,29 @@ def compiled(source):
     return compile(source.encode("utf-8"), "<--module>", "exec")
 
 
+@functools.cache
+def first_state():
+    """Each mapping that a module can change outside itself, with a copy from before any load."""
+    libraries = [vars(sys.modules[name]) for name in sys.stdlib_module_names & sys.modules.keys()]
+    return [(mapping, dict(mapping)) for mapping in [sys.modules, os.environ, *libraries]]
+
+
+def restore(mapping, saved):
+    for key in mapping.keys() - saved.keys():
+        del mapping[key]
+    mapping.update(saved)
+
+
 def load(source):
-    """Imports the source in the built-in module's place."""
-    module = sys.modules[BUILT_IN.name] = importlib.util.module_from_spec(BUILT_IN)
-    exec(compiled(source), vars(module))
+    """Imports the source in the built-in module's place.
+
+    Trials share this process, but each has to be like a new run. So what earlier modules imported,
+    or patched in a library, is undone first."""
+    with LOADING:
+        for mapping, saved in first_state():
+            restore(mapping, saved)
+        module = sys.modules[BUILT_IN.name] = importlib.util.module_from_spec(BUILT_IN)
+        exec(compiled(source), vars(module))
     return module
 
 

@@ -1,0 +1,41 @@
+// Plays some of a history's lines as a new run would, to see whether a text differs after them.
+import ./comparison { Answers, Comparison }
+import ./history { Line }
+import ./ranking { Limit }
+
+// An event or a `type` line of the user's history. `written` has no white space at either end.
+pub data Step { line_number: Int, written: Text, line: Line }
+
+// What all the trials for one difference share. Each ends by typing `typed`.
+pub data Setup { source: Text?, limit: Limit, typed: Text }
+
+pub fn type_line(typed: Str) -> Text {
+  if typed.is_empty() { "type" } else { "type {typed}" }
+}
+
+// A module's normalization can give a text that no line holds, such as one that starts with a
+// space.
+fn can_be_typed(text: Str) -> Bool {
+  line = history.parse_line(type_line(text)) catch _ { return false }
+  line == :typed(text) and not text.has('\n')
+}
+
+// Returns the last line's answers if the trial reaches it, and they differ.
+pub fn run(setup: Setup, steps: [Step]) -> Answers? {
+  if not can_be_typed(setup.typed) { return none }
+  answers = play(setup, steps) catch _ { return none }
+  if answers.differ() { answers } else { none }
+}
+
+fn play(setup: Setup, steps: [Step]) -> Answers {
+  var comparison = Comparison.new(setup.limit, :end, setup.source)
+  for step in steps {
+    match step.line {
+      :event(event) => _ = comparison.apply(event)
+      :typed(text) => _ = comparison.look_up(text)
+      :blank => {}
+    }
+  }
+
+  comparison.look_up(setup.typed)
+}
