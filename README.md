@@ -33,6 +33,32 @@ It exits with 0 if the two agree, 1 if they differ, 2 for a mistake in the histo
 ## Your own copy of the module
 `--module FILE` checks the Python source in FILE in place of legacy/autocomplete.py. It's called in just the same way, and both sides normalize by it. It runs in the same sandbox, without your files or the network, and what it prints goes to standard error. The exit code is 2 if FILE can't be read or isn't UTF-8, and 3 if loading it fails.
 
+## Cutting a difference down
+`--shrink` stops at the first difference, and prints a short history that shows it, with the exit code 1. If there's no difference, it only prints the summary. Here's a module that rounds up:
+
+    tmp/main --module live.py --shrink monday.history
+
+```text
+add ren Rent
+pick ren
+age
+age
+age
+type
+# line 6: "" differs
+#        old module  score  prefix tree  score
+# !  1.  Rent [ren]     13  Rent [ren]      12
+# first seen at line 13
+```
+
+Those are your own lines, in their order, and then a `type` line for the text that differed. Save them and run them with the same `--module` and `--top`, and `--compare end`, to get the report in the comments. The difference wouldn't show without any one of your lines, any two that are next to each other, or all the events of one entry. There may still be a shorter history that shows it.
+
+It has these limits:
+
+- If even all your lines don't show the difference again, it isn't cut down. You get its usual report, `can't be reproduced` on standard error, and the exit code 1. That happens when the module remembers a lookup that the command made by itself, or normalizes a name to a text that no `type` line can hold.
+- The module has to give the same answers in each run. If they depend on the clock, on chance or on the order of a set, which Python varies between runs, the history that's printed may vary too, and may not show the difference again.
+- Each shorter history is tried on a newly loaded module, but in the same Python process. The last module's imports, environment variables and patches to a library are undone first. Other changes to the interpreter, such as to its recursion limit, are not.
+
 ## A history
 The history is a UTF-8 file, or standard input. Its lines end with LF or CR LF, and any other line break inside one is refused. An ID is one word, and a NAME is the rest of the line. Blank lines and lines that start with `#` are skipped.
 

@@ -28,6 +28,7 @@ pub data Interrupted { error: glue.LibraryError, differing: List<Answers> }
 pub type Comparison {
   pub readonly limit: Limit,
   pub readonly scope: Scope,
+  pub readonly stops_early: Bool,  // An event's lookups, or the last ones, end at a difference.
   catalog: Catalog,
   scanner: Scanner,
   roster: Roster = Roster.new(),
@@ -75,7 +76,12 @@ spec fn are_the_differences(found: [Answers]) -> Bool {
     }
 }
 
-pub fn Comparison.new(limit: Limit, scope: Scope, source: Text? = none) -> Comparison {
+pub fn Comparison.new(
+  limit: Limit,
+  scope: Scope,
+  source: Text? = none,
+  stops_early: Bool = false,
+) -> Comparison {
   claim if succeeds { result.limit == limit and result.scope == scope }
   claim if succeeds {
     result.catalog.entries.is_empty() and result.differences == 0
@@ -83,7 +89,13 @@ pub fn Comparison.new(limit: Limit, scope: Scope, source: Text? = none) -> Compa
 
   claim fails == python_failed()
 
-  Comparison { limit, scope, catalog: Catalog.new(limit), scanner: Scanner.new(source) }
+  Comparison {
+    limit,
+    scope,
+    stops_early,
+    catalog: Catalog.new(limit),
+    scanner: Scanner.new(source),
+  }
 }
 
 pub fn Comparison.look_up(edit self, typed: Str) -> Answers {
@@ -267,7 +279,10 @@ fn Comparison.compare(edit self, texts: [Str]) -> List<Answers> {
   var differing = List<Answers>()
   for text in texts {
     answers = @look_up(text) catch error { fail Interrupted { error, differing } }
-    if answers.differ() { differing.push(answers) }
+    if answers.differ() {
+      differing.push(answers)
+      if @stops_early { break }
+    }
   }
 
   differing

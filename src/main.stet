@@ -1,4 +1,4 @@
-// suggest-check [--top N] [--compare SCOPE] [--module FILE] [HISTORY]
+// suggest-check [--top N] [--compare SCOPE] [--module FILE] [--shrink] [HISTORY]
 //
 // Plays a history to the older Python autocomplete and to the prefix tree that replaces it, and
 // prints each text whose suggestions differ.
@@ -12,6 +12,8 @@ import ./ranking { Limit }
 import ./replacement
 import ./report
 import ./scanner { python_failed }
+import ./shrink
+import ./trial { Setup, Step }
 
 // Checks that the prefix tree suggests just what the older Python module does. The history is read
 // from standard input if no file is named, and each of its lines is one of these:
@@ -20,14 +22,18 @@ import ./scanner { python_failed }
 //   pick ID, hide ID, show ID, delete ID, age, type TEXT
 data Options {
   history: cli.File?,
-  top: Limit = 5,             // how many suggestions the search box shows
+  top: Limit = 5,  // how many suggestions the search box shows
   compare: Scope = :changed,  // which prefixes to compare after each event
-  module: cli.File?,          // a Python file to check in place of the built-in module
+  module: cli.File?,  // a Python file to check in place of the built-in module
+  shrink: Bool,  // stop at the first difference, and print a short history that shows it
 }
 
 Options is cli.Cli {
   history as "HISTORY", top as "-n --top N", compare as "--compare", module as "--module FILE"
 }
+
+// The difference that `--shrink` stops at, and the lines that were played before that lookup.
+data Stop { answers: Answers, played: List<Step> }
 
 // The file is read here, and Python only gets its text, so the sandbox needs no access to it.
 fn read_module(file: cli.File?) -> Text? { io.read_text((try file).path()) }
@@ -44,7 +50,14 @@ fn show(place: Str, shown: [Answers]) {
   for answers in shown { print(report.answers(place, answers)) }
 }
 
-fn play(edit comparison: Comparison, line: history.Line, place: Str) {
+// With `--shrink`, this prints nothing, and returns the difference to stop at, if there is one.
+fn show_or_stop(comparison: Comparison, place: Str, found: [Answers]) -> Answers? {
+  if comparison.stops_early { return found.first_where(answers => answers.differ()) }
+  show(place, found)
+  none
+}
+
+fn play(edit comparison: Comparison, line: history.Line, place: Str) -> Answers? {
   claim python_failed() == (fails glue.LibraryError or fails Interrupted)
   claim fails == (python_failed() or history_failed())
   claim if succeeds and line is :event(given) { Comparison.apply(event: given) returned _ }
@@ -60,17 +73,17 @@ fn play(edit comparison: Comparison, line: history.Line, place: Str) {
       and has_difference() == (comparison.differences > old comparison.differences)
   }
 
-  shown: List<Answers> = match line {
+  found: List<Answers> = match line {
     :event(event) => comparison.apply(event)
     :typed(text) => [comparison.look_up(text)]
     :blank => []
   }
 
-  show(place, shown)
+  show_or_stop(comparison, place, found)
 }
 
 // `place` is left saying how far it got, for the message if it fails.
-fn play_history(edit comparison: Comparison, file: cli.File?, edit place: Text) {
+fn play_history(edit comparison: Comparison, file: cli.File?, edit place: Text) -> Stop? {
   proved require comparison.differences == 0
   claim if succeeds { has_difference() == (comparison.differences != 0) }
   claim if fails Interrupted(stop) {
@@ -83,7 +96,7 @@ fn play_history(edit comparison: Comparison, file: cli.File?, edit place: Text) 
   claim python_failed() == (fails glue.LibraryError or fails Interrupted)
   claim fails == (python_failed() or history_failed())
 
-  var reader = io.reader_or_stdin(file?.path()), line_number = 0
+  var reader = io.reader_or_stdin(file?.path()), line_number = 0, played = List<Step>()
   while reader.read_line() is some(line) {
     invariant comparison.differences >= 0 and has_difference() == (comparison.differences > 0)
     invariant differences_are_printed(except: [])
@@ -92,11 +105,31 @@ fn play_history(edit comparison: Comparison, file: cli.File?, edit place: Text) 
 
     line_number += 1
     place = "line {line_number}"
-    play(edit comparison, history.parse_line(line), place)
+    parsed = history.parse_line(line)
+    difference = play(edit comparison, parsed, place)
+
+    // A `type` line that differs is that lookup, and doesn't come before it.
+    is_step = parsed is :event(_) or parsed is :typed(_) and difference is none
+    if comparison.stops_early and is_step {
+      played.push(Step { line_number, written: line.trim().utf8_lossy(), line: parsed })
+    }
+
+    if difference is some(answers) { return Stop { answers, played } }
   }
 
   place = "end"
-  show(place, comparison.finish())
+  differing = comparison.finish()
+  Stop { answers: try show_or_stop(comparison, place, differing), played }
+}
+
+fn show_cause(stop: Stop, place: Str, source: Text?, limit: Limit) {
+  match shrink.cut_down(Setup { source, limit, typed: stop.answers.typed }, stop.played) {
+    some(example) => print(report.cut_down(place, example))
+    none => {
+      show(place, [stop.answers])
+      Log.line("suggest-check: this difference can't be reproduced from the history's own lines")
+    }
+  }
 }
 
 fn report_exception(place: Str, error: glue.LibraryError) -> u8 {
@@ -193,12 +226,14 @@ fn main() -> u8 {
 
   options = cli.read<Options>("suggest-check") catch e { return cli.report(e) }
   source = read_module(options.module) catch e { return io.report(2, "suggest-check: {e}") }
-  var comparison = Comparison.new(options.top, options.compare, source) catch error {
+  var comparison = Comparison.new(
+    options.top, options.compare, source, options.shrink,
+  ) catch error {
     return report_exception("start", error)
   }
 
   var place = ""
-  play_history(edit comparison, options.history, edit place) catch e {
+  stopped = play_history(edit comparison, options.history, edit place) catch e {
     at = system.unquoted_line(place)
     return match e {
       io.Error(reason) => io.report(2, "suggest-check: {reason}")
@@ -209,6 +244,11 @@ fn main() -> u8 {
         report_exception(place, stop.error)
       }
     }
+  }
+
+  if stopped is some(stop) {
+    show_cause(stop, place, source, options.top)
+    return 1
   }
 
   print(report.summary(comparison.events, comparison.lookups, comparison.differences))

@@ -233,3 +233,124 @@ test "a module that can't be loaded fails at the start" {
   expect run_module(source, "add 1 Rent\n") == 3 and Stdout.out == ""
   expect Log.lines[0].starts_with("suggest-check: start: the old module failed")
 }
+
+test "--shrink prints my own lines, and a wrong one after the difference doesn't matter" {
+  history = "# Monday\nadd rep Annual Report\n  add ren  Rent  \nalias rep Report\npick ren\n"
+    + "type re\n\nage\npick rep\nhide rep\nage\nshow rep\nage\npick nobody\n"
+  expect run_module(faults.rounds_up(), history, ["--shrink"]) == 1 and Log.lines == []
+  expect Stdout.out == """
+    add ren  Rent
+    pick ren
+    age
+    age
+    age
+    type
+    # line 6: "" differs
+    #        old module  score  prefix tree  score
+    # !  1.  Rent [ren]     13  Rent [ren]      12
+    # first seen at line 13
+
+    """
+}
+
+test "trials have the same --top" {
+  history = "add a Zoo\nalias a Animals\ndelete a\nadd a Rent\nadd b Review\nalias b Audit\n"
+    + "hide a\nshow a\n"
+  expect run_module(faults.hides_too_late(), history, ["--shrink", "--top", "1"]) == 1
+  expect Stdout.out == """
+    add a Rent
+    add b Review
+    hide a
+    type
+    # line 4: "" differs
+    #        old module  score  prefix tree  score
+    # !  1.  (none)          -  Review [b]       0
+    # first seen at line 7
+
+    """
+}
+
+test "a difference at the end is cut down, even if it's kept in a global" {
+  history = "add 1 Rent\nadd 2 Budget\nhide 1\npick 2\ndelete 1\nage\nadd 1 Review\npick 1\n"
+  expect run_module(faults.hides_ids(), history, ["--shrink", "--compare", "end"]) == 1
+  expect Stdout.out == """
+    add 1 Rent
+    hide 1
+    delete 1
+    add 1 Review
+    type
+    # line 5: "" differs
+    #        old module  score  prefix tree  score
+    # !  1.  (none)          -  Review [1]       0
+    # first seen at end
+
+    """
+}
+
+test "a type line of mine is kept if the module remembers it" {
+  history = "add 1 Rent\nadd 2 Budget\ntype RE\ntype b\npick 2\nhide 1\ntype   Ré\nshow 1\n"
+  expect run_module(faults.remembers_answers(), history, ["--shrink", "--compare", "end"]) == 1
+  expect Stdout.out == """
+    add 1 Rent
+    type RE
+    hide 1
+    type Ré
+    # line 4: "Ré" differs
+    #        old module  score  prefix tree  score
+    # !  1.  Rent [1]        0  (none)           -
+    # first seen at line 7
+
+    """
+}
+
+test "a difference that needs one of the command's own lookups is shown uncut" {
+  history = "add 1 Rent\npick 1\nhide 1\nshow 1\n"
+  expect run_module(faults.remembers_answers(), history, ["--shrink"]) == 1
+  expect Log.lines.size == 1 and Log.lines[0].contains("can't be reproduced")
+  expect Stdout.out == """
+    line 3: "" differs
+           old module  score  prefix tree  score
+    !  1.  Rent [1]      100  (none)           -
+
+    """
+}
+
+test "with no difference, --shrink prints just the summary" {
+  expect run("add 1 Rent\npick 1\ntype re\nage\n", ["--shrink"]) == 0
+  expect Stdout.out == "3 events, 22 lookups compared, no differences\n"
+}
+
+test "--shrink reports an error that comes before any difference" {
+  (line, code) = each(("pick 2", 2), ("show 1", 3))
+  history = "add 1 A\ntype a\n{line}\npick 1\nage\nage\nage\n"
+  expect run_module(faults.rounds_up() + "del Autocomplete.show", history, ["--shrink"]) == code
+  expect Stdout.out == "" and Log.lines[0].starts_with("suggest-check: line 3: ")
+}
+
+test "--shrink makes no lookup after the first that differs" {
+  source = faults.patched([("matches = []", "assert typed == ''; return []")])
+  expect run_module(source, "add 1 A\n", ["--shrink", "--compare", each(Scope.all).name]) == 1
+  expect Stdout.out.starts_with("add 1 A\ntype\n# line 2: ") and Log.lines == []
+  expect Scanner.suggest.calls.all(call => call.args.typed == "")
+}
+
+test "the type line that differs isn't played twice in a trial" {
+  // Only the module's first answer is wrong.
+  source = faults.patched([
+    ("matches = []", "matches = [] if 'seen' in vars(self) else [Entry('0', 'A')]; self.seen = 1"),
+  ])
+  expect run_module(source, "type a\n", ["--shrink"]) == 1
+  expect Stdout.out.starts_with("type a\n# line 1: \"a\" differs\n")
+}
+
+test "a kept line loses only what a run would ignore" {
+  history = "\u{feff}\tadd\t1 A\u{1b}B\u{a0} \r\npick 1\r\nage\r\nage\r\nage"
+  expect run_module(faults.rounds_up(), history, ["--shrink"]) == 1
+  expect Stdout.out.starts_with("add\t1 A\u{1b}B\u{a0}\npick 1\nage\nage\nage\ntype\n# ")
+}
+
+test "whatever name the module makes up, its report stays in comments" {
+  made_up = `matches = [Entry('0', 'a\nb\rc\vd\fe\x85f\u2028g\u2029h')]`
+  expect run_module(faults.patched([("matches = []", made_up)]), "", ["--shrink"]) == 1
+  for line in Stdout.out.lines()[1..] { expect history.parse_line(line) == :blank }
+}

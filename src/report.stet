@@ -4,6 +4,8 @@ import printf
 import unicode
 import ./comparison { Answers }
 import ./scanner { Row }
+import ./shrink { Example }
+import ./trial
 
 // Shows one list if the two sides agree, and otherwise both, with a ! on each rank that differs.
 pub fn answers(place: Str, found: Answers) -> Text {
@@ -31,6 +33,16 @@ fn side_by_side(found: Answers) -> Text {
 fn cells(row: Row?) -> List<Text> {
   shown = row else return ["(none)", "-"]
   ["{shown.name} [{shown.id}]", "{shown.score}"]
+}
+
+// A history that can be saved and run, so outside its comments it keeps any control characters.
+pub fn cut_down(place: Str, example: Example) -> Text {
+  var lines = example.steps.map(step => step.written)
+  lines.push(trial.type_line(example.answers.typed))
+  difference = answers("line {lines.size}", example.answers)
+  for line in difference.lines() { lines.push("# {line}") }
+
+  "{lines.join("\n")}\n# first seen at {place}\n"
 }
 
 pub fn summary(events: Int, lookups: Int, differences: Int) -> Text {
