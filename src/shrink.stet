@@ -11,6 +11,7 @@ type Cut = entry | line | pair
 // Returns none if the difference doesn't show even with every step.
 pub fn cut_down(setup: Setup, played: [Step]) -> Example? {
   var example = Example { steps: played, answers: try trial.run(setup, played) }
+  example.cut_stretches(setup)
 
   // One cut can allow another that was tried before it, so this ends with a round that makes none.
   loop {
@@ -18,6 +19,37 @@ pub fn cut_down(setup: Setup, played: [Step]) -> Example? {
     for cut in Cut.all { example.cut_everywhere(setup, cut) }
     if example.steps.size == size { return example }
   }
+}
+
+// This is only for speed. Most of a long history can go in a few trials, so it tries leaving out
+// each half, then each quarter, and so on.
+fn Example.cut_stretches(edit self, setup: Setup) {
+  var width = @steps.size / 2
+  while width > 2 {
+    var end = @steps.size
+    while end > 0 {
+      start = max(end - width, 0)
+      @offer(setup, without_wrong_ids(@steps[..start] + @steps[end..]))
+      end = start
+    }
+
+    width = min(width, @steps.size) / 2
+  }
+}
+
+// Few stretches could go if the later events of the entries that they add had to stay.
+fn without_wrong_ids(steps: [Step]) -> List<Step> {
+  var kept = List<Step>(), ids = Set<Text>()
+  for step in steps {
+    if step.line is :event(:change(id, change)) {
+      if ids.has(id) == (change is :add(_)) { continue }
+      if change is :delete { ids.swap_remove(id) } else { ids.add(id) }
+    }
+
+    kept.push(step)
+  }
+
+  kept
 }
 
 // This goes backward, since a step can usually only go once those that depend on it have.

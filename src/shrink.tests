@@ -22,6 +22,10 @@ test "an entry's events end at its delete" {
   expect Cut.entry.apply(steps, at).map(step => "{step.line_number}").join(" ") == left
 }
 
+expect without_wrong_ids(steps_of("pick 1; add 1 A; add 1 B; age; delete 1; hide 1; add 1 C"))
+    .map(step => step.line_number)
+  == [2, 4, 5, 7]
+
 const forms: List<Text> = [
   "pick #", "pick #", "age", "age", "age", "hide #", "show #", "delete #", "rename # B", "type",
 ]

@@ -1,0 +1,87 @@
+#!/usr/bin/env python3
+"""Cuts long histories down with the built program, and checks what it prints by real new runs."""
+
+import os
+import random
+import subprocess
+from pathlib import Path
+
+SOURCE = (Path(__file__).parent / "../legacy/autocomplete.py").read_text("utf-8")
+WORDS = "Annual Budget Café Draft Invoice Notes Plan Rent Report Résumé Review Tax".split()
+VERBS = ["pick"] * 8 + ["rename", "alias", "unalias", "hide", "show", "delete", "age", "type"]
+
+
+def history(entries, changes):
+    rng = random.Random(entries)
+
+    def name():
+        return " ".join(rng.sample(WORDS, 2))
+
+    for id in range(entries):
+        yield f"add {id} {name()}"
+    for _ in range(changes):
+        id, verb = rng.randrange(entries), rng.choice(VERBS)
+        if verb == "age":
+            yield "age"
+        elif verb == "type":
+            yield f"type {name()[:2]}"
+        elif verb in ("rename", "alias", "unalias"):
+            yield f"{verb} {id} {name()}"
+        else:
+            yield f"{verb} {id}"
+        if verb == "delete":
+            yield f"add {id} {name()}"
+
+
+def plant(*edits):
+    source = SOURCE
+    for right, wrong in edits:
+        assert source.count(right) == 1, right
+        source = source.replace(right, wrong)
+    Path("live.py").write_text(source, "utf-8")
+
+
+def run(lines, *options):
+    command = [os.environ["PROGRAM"], "--module", "live.py", *options]
+    text = "\n".join(lines)
+    return subprocess.run(command, input=text, capture_output=True, encoding="utf-8", timeout=120)
+
+
+def last_report(lines):
+    """Returns the last line's report in a new run, if that differs there."""
+    printed = run(lines, "--compare", "end").stdout.splitlines()
+    heading = f'line {len(lines)}: "{lines[-1][5:]}" differs'
+    if heading not in printed:
+        return None
+    rest = printed[printed.index(heading) + 1 :]
+    return [heading, *rest[: next(at for at, row in enumerate(rest) if row[0] not in " !")]]
+
+
+def check(lines, scope):
+    shrunk = run(lines, "--shrink", "--compare", scope)
+    assert shrunk.returncode == 1, shrunk
+    *kept, typed = [line for line in shrunk.stdout.splitlines() if not line.startswith("# ")]
+    *report, place = [line[2:] for line in shrunk.stdout.splitlines() if line.startswith("# ")]
+    remaining = iter(lines)
+    assert all(line in remaining for line in kept), shrunk
+    assert last_report([*kept, typed]) == report and place.startswith("first seen at "), shrunk
+
+    # Entries are left to src/shrink.tests.
+    for at in range(len(kept)):
+        for width in [1, 2]:
+            assert not last_report([*kept[:at], *kept[at + width :], typed]), (at, width, shrunk)
+    return shrunk.stdout
+
+
+ROUNDS_UP = ("score //= 2", "score = (entry.score + 1) // 2")
+KEEPS_OLD_NAME = ("entry.key = normalize(name)", "entry.aliases.add(normalize(name))")
+PICK_SHOWS = ("+= PICK_POINTS", "+= PICK_POINTS; self.show(id)")
+
+long_history = list(history(entries=200, changes=2_000))
+for fault in [ROUNDS_UP, KEEPS_OLD_NAME, PICK_SHOWS]:
+    plant(fault)
+    assert check(long_history, "changed") == check(long_history, "changed")
+
+    # With no `type` line, the whole history is played before anything differs.
+    events = [line for line in long_history if not line.startswith("type")]
+    assert check(events, "end").endswith("# first seen at end\n")
