@@ -1,4 +1,5 @@
 // Plays some of a history's lines as a new run would, to see whether a text differs after them.
+import tasks
 import ./comparison { Answers, Comparison }
 import ./history { Line }
 import ./ranking { Limit }
@@ -23,7 +24,9 @@ fn can_be_typed(text: Str) -> Bool {
 // Returns the last line's answers if the trial reaches it, and they differ.
 pub fn run(setup: Setup, steps: [Step]) -> Answers? {
   if not can_be_typed(setup.typed) { return none }
-  answers = play(setup, steps) catch _ { return none }
+
+  // If the module takes Python down with it, that's a panic here, which has to end just this trial.
+  answers = tasks.isolated(() => play(setup, steps)) catch _ { return none }
   if answers.differ() { answers } else { none }
 }
 

@@ -85,3 +85,9 @@ for fault in [ROUNDS_UP, KEEPS_OLD_NAME, PICK_SHOWS]:
     # With no `type` line, the whole history is played before anything differs.
     events = [line for line in long_history if not line.startswith("type")]
     assert check(events, "end").endswith("# first seen at end\n")
+
+# This module ends Python's process, but only in a trial that has lost the pick.
+plant(ROUNDS_UP, ("entry.score = (", "entry.score or __import__('os')._exit(1); entry.score = ("))
+assert check(["add 1 A", "pick 1", "show 1", "age", "age", "age"], "changed").startswith(
+    "add 1 A\npick 1\nage\nage\nage\ntype\n"
+)
