@@ -47,6 +47,10 @@ spec fn Comparison.has_state_of(self, other: Comparison) -> Bool {
   identical(self, Comparison { ..other, lookups: @lookups, differences: @differences })
 }
 
+spec fn Comparison.is_stopped_by(self, differing: [Answers]) -> Bool {
+  @stops_early and differing.size > 0
+}
+
 // The key's first `end` bytes are whole characters, and the last of them isn't a space.
 spec fn ends_prefix(key: Str, end: Int) -> Bool {
   end == 0 or 0 < end <= key.size and key.is_boundary(end) and key[end - 1] != ' '
@@ -83,6 +87,8 @@ pub fn Comparison.new(
   stops_early: Bool = false,
 ) -> Comparison {
   claim if succeeds { result.limit == limit and result.scope == scope }
+  claim if succeeds { result.stops_early == stops_early }
+  claim before Scanner.new(loaded) { loaded == source }
   claim if succeeds {
     result.catalog.entries.is_empty() and result.differences == 0
   }
@@ -155,7 +161,7 @@ pub fn Comparison.apply(edit self, event: Event) -> List<Answers> {
   }
 
   // All that the scope promises is compared.
-  claim if succeeds {
+  claim if succeeds and not @is_stopped_by(result) {
     match @scope {
       :changed if event is :change(id, _) => every key: Text {
         if (old @roster).has_key(id, key) or @roster.has_key(id, key) { is_compared(key) }
@@ -199,7 +205,7 @@ pub fn Comparison.apply(edit self, event: Event) -> List<Answers> {
 fn Comparison.compare_all(edit self) -> List<Answers> {
   claim @has_state_of(old self)
   claim fails == python_failed()
-  claim if succeeds {
+  claim if succeeds and not @is_stopped_by(result) {
     is_compared("") and every key in @keys { is_compared(key) }
   }
 
@@ -220,7 +226,7 @@ fn Comparison.compare_all(edit self) -> List<Answers> {
 pub fn Comparison.finish(edit self) -> List<Answers> {
   claim @has_state_of(old self)
   claim fails == python_failed()
-  claim if succeeds {
+  claim if succeeds and not @is_stopped_by(result) {
     is_compared("")
       and (every name in @names { is_looked_up(name) })
       and every key in @keys { is_compared(key) and later_words_are_looked_up(key) }
@@ -260,7 +266,7 @@ fn Comparison.compare(edit self, texts: [Str]) -> List<Answers> {
   proved require are_distinct(texts)
   claim @has_state_of(old self)
   claim fails == python_failed()
-  claim if succeeds {
+  claim if succeeds and not @is_stopped_by(result) {
     every text in texts { is_looked_up(text) }
   }
 

@@ -11,7 +11,7 @@ import ./history
 import ./ranking { Limit }
 import ./replacement
 import ./report
-import ./scanner { python_failed }
+import ./scanner { Legacy, Scanner, python_failed }
 import ./shrink
 import ./trial { Setup, Step }
 
@@ -33,7 +33,9 @@ Options is cli.Cli {
 }
 
 // The difference that `--shrink` stops at, and the lines that were played before that lookup.
-data Stop { answers: Answers, played: List<Step> }
+data Stop { place: Text, answers: Answers, played: List<Step> }
+
+type Ending = exit(code: u8) | stopped(Stop)
 
 // The file is read here, and Python only gets its text, so the sandbox needs no access to it.
 fn read_module(file: cli.File?) -> Text? { io.read_text((try file).path()) }
@@ -60,10 +62,14 @@ fn show_or_stop(comparison: Comparison, place: Str, found: [Answers]) -> Answers
 fn play(edit comparison: Comparison, line: history.Line, place: Str) -> Answers? {
   claim python_failed() == (fails glue.LibraryError or fails Interrupted)
   claim fails == (python_failed() or history_failed())
+  claim if succeeds and comparison.stops_early { (result is none) == not has_difference() }
   claim if succeeds and line is :event(given) { Comparison.apply(event: given) returned _ }
-  claim if succeeds and line is :typed(text) { is_answered(text) }
+  claim if succeeds and line is :typed(text) { is_answered(text, comparison.stops_early) }
+  claim comparison.stops_early == old comparison.stops_early
   claim if fails Interrupted(stop) {
     differences_are_printed(except: stop.differing)
+  } else if succeeds and result is some(answers) {
+    comparison.stops_early and is_difference(answers)
   } else {
     differences_are_printed(except: [])
   }
@@ -88,11 +94,16 @@ fn play_history(edit comparison: Comparison, file: cli.File?, edit place: Text) 
   claim if succeeds { has_difference() == (comparison.differences != 0) }
   claim if fails Interrupted(stop) {
     differences_are_printed(except: stop.differing)
+  } else if succeeds and result is some(first) {
+    comparison.stops_early and is_difference(first.answers)
   } else {
     differences_are_printed(except: [])
   }
 
-  claim if succeeds { is_played_out() }
+  claim if succeeds and result is some(first) { are_own_lines(first.played) }
+  claim if succeeds and comparison.stops_early { (result is none) == not has_difference() }
+  claim if succeeds and result is none { is_played_out(comparison.stops_early) }
+  claim comparison.stops_early == old comparison.stops_early
   claim python_failed() == (fails glue.LibraryError or fails Interrupted)
   claim fails == (python_failed() or history_failed())
 
@@ -100,7 +111,11 @@ fn play_history(edit comparison: Comparison, file: cli.File?, edit place: Text) 
   while reader.read_line() is some(line) {
     invariant comparison.differences >= 0 and has_difference() == (comparison.differences > 0)
     invariant differences_are_printed(except: [])
-    invariant lines_are_parsed() and events_are_applied() and typing_is_answered()
+    invariant lines_are_parsed()
+      and events_are_applied()
+      and typing_is_answered(comparison.stops_early)
+    invariant are_own_lines(played) and every step in played { step.line_number <= line_number }
+    invariant not (comparison.stops_early and has_difference())
     invariant not python_failed() and not history_failed()
 
     line_number += 1
@@ -114,19 +129,28 @@ fn play_history(edit comparison: Comparison, file: cli.File?, edit place: Text) 
       played.push(Step { line_number, written: line.trim().utf8_lossy(), line: parsed })
     }
 
-    if difference is some(answers) { return Stop { answers, played } }
+    if difference is some(answers) { return Stop { place, answers, played } }
   }
 
   place = "end"
   differing = comparison.finish()
-  Stop { answers: try show_or_stop(comparison, place, differing), played }
+  Stop { place, answers: try show_or_stop(comparison, place, differing), played }
 }
 
-fn show_cause(stop: Stop, place: Str, source: Text?, limit: Limit) {
+fn show_cause(stop: Stop, source: Text?, limit: Limit) {
+  claim before shrink.cut_down(setup, played) {
+    setup == Setup { source, limit, typed: stop.answers.typed } and played == stop.played
+  }
+
+  // The difference is shown, whether or not it can be cut down.
+  claim any shrink.cut_down(_, _) returned cut {
+    if cut is some(example) { is_example_printed(example) } else { is_printed(stop.answers) }
+  }
+
   match shrink.cut_down(Setup { source, limit, typed: stop.answers.typed }, stop.played) {
-    some(example) => print(report.cut_down(place, example))
+    some(example) => print(report.cut_down(stop.place, example))
     none => {
-      show(place, [stop.answers])
+      show(stop.place, [stop.answers])
       Log.line("suggest-check: this difference can't be reproduced from the history's own lines")
     }
   }
@@ -136,19 +160,38 @@ fn report_exception(place: Str, error: glue.LibraryError) -> u8 {
   io.report(3, "suggest-check: {system.unquoted_line(place)}: the old module failed: {error}")
 }
 
-spec fn follows_options(comparison: Comparison) -> Bool {
-  any cli.read<Options>(_, _, _, _, _) returned options {
-    comparison.limit == options.top and comparison.scope == options.compare
-  }
+spec fn follows(options: Options, comparison: Comparison) -> Bool {
+  comparison.limit == options.top
+    and comparison.scope == options.compare
+    and comparison.stops_early == options.shrink
 }
 
 spec fn has_difference() -> Bool {
   any Comparison.look_up(_, _) returned answers { answers.differ() }
 }
 
+spec fn is_difference(answers: Answers) -> Bool {
+  answers.differ() and any Comparison.look_up(_, _) returned found { found == answers }
+}
+
 spec fn is_printed(answers: Answers) -> Bool {
   any report.answers(_, shown) returned text {
     shown == answers and any print(printed) returned _ { printed == text }
+  }
+}
+
+spec fn is_example_printed(example: shrink.Example) -> Bool {
+  any report.cut_down(_, shown) returned text {
+    shown == example and any print(printed) returned _ { printed == text }
+  }
+}
+
+// The steps are lines that were read, and each is played as it was parsed then.
+spec fn are_own_lines(steps: [Step]) -> Bool {
+  trial.is_in_order(steps) and every step in steps {
+    any history.parse_line(line) returned parsed {
+      step.written.bytes == line.trim() and step.line == parsed
+    }
   }
 }
 
@@ -167,19 +210,21 @@ spec fn events_are_applied() -> Bool {
   after history.parse_line(_) returned :event(parsed) { Comparison.apply(event: parsed) returned _ }
 }
 
-spec fn is_answered(text: Str) -> Bool {
-  any Comparison.look_up(_, typed) returned answers { typed == text and is_printed(answers) }
+spec fn is_answered(text: Str, is_quiet: Bool) -> Bool {
+  any Comparison.look_up(_, typed) returned answers {
+    typed == text and (is_quiet or is_printed(answers))
+  }
 }
 
-spec fn typing_is_answered() -> Bool {
-  after history.parse_line(_) returned :typed(text) { is_answered(text) }
+spec fn typing_is_answered(is_quiet: Bool) -> Bool {
+  after history.parse_line(_) returned :typed(text) { is_answered(text, is_quiet) }
 }
 
-spec fn is_played_out() -> Bool {
+spec fn is_played_out(is_quiet: Bool) -> Bool {
   (io.Reader.read_line returned none)
     and lines_are_parsed()
     and events_are_applied()
-    and typing_is_answered()
+    and typing_is_answered(is_quiet)
     and (Comparison.finish returned _)
     and after Comparison.apply(_, _) returned _ { Comparison.finish returned _ }
 }
@@ -193,15 +238,15 @@ spec fn history_failed() -> Bool {
 }
 
 spec fn promised_exit_code() -> Int {
-  input_failed = (io.read_text failed _) or history_failed()
-  if python_failed() { 3 } else if input_failed { 2 } else if has_difference() { 1 } else { 0 }
+  if python_failed() { 3 } else if history_failed() { 2 } else if has_difference() { 1 } else { 0 }
 }
 
-fn main() -> u8 {
+fn check_history(options: Options, source: Text?) -> Ending {
   // One comparison, set up as the options say, gets the whole history.
   claim Comparison.new.calls.size <= 1
-  claim before Comparison.look_up(used, _) { follows_options(used) }
-  claim before Comparison.apply(used, _) { follows_options(used) }
+  claim before Scanner.new(loaded) { loaded == source }
+  claim before Comparison.look_up(used, _) { follows(options, used) }
+  claim before Comparison.apply(used, _) { follows(options, used) }
 
   // No line or event is made up, or played twice. Both sides would agree on such a history.
   claim before history.parse_line(given) {
@@ -214,28 +259,28 @@ fn main() -> u8 {
       and after Comparison.apply(_, _) returned _ { history.parse_line returned _ }
   }
 
-  // Each lookup that differs is printed, however the run ends, and then the run doesn't pass.
-  claim differences_are_printed(except: [])
-  claim if result == 0 { not has_difference() }
-  claim if result == 1 { has_difference() }
+  // Only `--shrink` stops, and only at a difference. Otherwise each lookup that differs is printed,
+  // however the run ends, and then the run doesn't pass.
+  claim match result {
+    :stopped(stop) => options.shrink and is_difference(stop.answers)
+    :exit(_) => differences_are_printed(except: [])
+  }
+
+  claim if result is :exit(0) { not has_difference() }
+  claim if result is :exit(1) { has_difference() and not options.shrink }
 
   // There's only a verdict if the whole history was played, and then everything was compared.
-  // Reading the options "fails" for --help, which exits with 0 too.
-  claim if result <= 1 { cli.read failed _ or is_played_out() }
-  claim cli.read failed _ or result == promised_exit_code()
+  claim if result is :exit(0 | 1) { is_played_out(is_quiet: options.shrink) }
+  claim if result is :exit(code) { code == promised_exit_code() }
 
-  options = cli.read<Options>("suggest-check") catch e { return cli.report(e) }
-  source = read_module(options.module) catch e { return io.report(2, "suggest-check: {e}") }
-  var comparison = Comparison.new(
-    options.top, options.compare, source, options.shrink,
-  ) catch error {
-    return report_exception("start", error)
+  var comparison = Comparison.new(options.top, options.compare, source, options.shrink) catch e {
+    return :exit(report_exception("start", e))
   }
 
   var place = ""
   stopped = play_history(edit comparison, options.history, edit place) catch e {
     at = system.unquoted_line(place)
-    return match e {
+    return :exit(match e {
       io.Error(reason) => io.report(2, "suggest-check: {reason}")
       history.Problem(problem) => io.report(2, "suggest-check: {at}: {problem.message}")
       glue.LibraryError(error) => report_exception(place, error)
@@ -243,14 +288,39 @@ fn main() -> u8 {
         show(place, stop.differing)
         report_exception(place, stop.error)
       }
+    })
+  }
+
+  if stopped is some(stop) { return :stopped(stop) }
+  print(report.summary(comparison.events, comparison.lookups, comparison.differences))
+  :exit(if comparison.differences == 0 { 0 } else { 1 })
+}
+
+fn main() -> u8 {
+  // The history is checked once, with the options and the module that were given.
+  claim check_history.calls.size <= 1
+  claim never uses Legacy except [check_history, show_cause]
+  claim before check_history(given, loaded) {
+    (any cli.read<Options>(_, _, _, _, _) returned read { identical(read, given) })
+      and any read_module(_) returned text { text == loaded }
+  }
+
+  // Reading the options "fails" for --help, which exits with 0 too.
+  claim cli.read failed _ or check_history returned _ or (read_module failed _) and result == 2
+  claim after check_history(_, _) returned ending {
+    match ending {
+      :exit(code) => result == code
+      :stopped(stop) => result == 1 and show_cause(stop) returned _
     }
   }
 
-  if stopped is some(stop) {
-    show_cause(stop, place, source, options.top)
-    return 1
+  options = cli.read<Options>("suggest-check") catch e { return cli.report(e) }
+  source = read_module(options.module) catch e { return io.report(2, "suggest-check: {e}") }
+  match check_history(options, source) {
+    :exit(code) => code
+    :stopped(stop) => {
+      show_cause(stop, source, options.top)
+      1
+    }
   }
-
-  print(report.summary(comparison.events, comparison.lookups, comparison.differences))
-  if comparison.differences == 0 { 0 } else { 1 }
 }

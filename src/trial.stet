@@ -3,9 +3,16 @@ import tasks
 import ./comparison { Answers, Comparison }
 import ./history { Line }
 import ./ranking { Limit }
+import ./scanner
 
 // An event or a `type` line of the user's history. `written` has no white space at either end.
 pub data Step { line_number: Int, written: Text, line: Line }
+
+pub spec fn is_in_order(steps: [Step]) -> Bool {
+  every j in 0..steps.size {
+    every i in 0..j { steps[i].line_number < steps[j].line_number }
+  }
+}
 
 // What all the trials for one difference share. Each ends by typing `typed`.
 pub data Setup { source: Text?, limit: Limit, typed: Text }
@@ -23,6 +30,8 @@ fn can_be_typed(text: Str) -> Bool {
 
 // Returns the last line's answers if the trial reaches it, and they differ.
 pub fn run(setup: Setup, steps: [Step]) -> Answers? {
+  claim if result is some(found) { found.differ() and found.typed == setup.typed }
+
   if not can_be_typed(setup.typed) { return none }
 
   // If the module takes Python down with it, that's a panic here, which has to end just this trial.
@@ -31,6 +40,10 @@ pub fn run(setup: Setup, steps: [Step]) -> Answers? {
 }
 
 fn play(setup: Setup, steps: [Step]) -> Answers {
+  claim if succeeds { result.typed == setup.typed }
+  claim before scanner.Scanner.new(loaded) { loaded == setup.source }
+  claim before Comparison.look_up(used, _) { used.limit == setup.limit and used.scope == :end }
+
   var comparison = Comparison.new(setup.limit, :end, setup.source)
   for step in steps {
     match step.line {
