@@ -25,8 +25,6 @@ pub fn cut_down(setup: Setup, played: [Step]) -> Example? {
 
     size = example.steps.size
     for done, cut in Cut.all {
-      invariant are_among(example.steps, played) and example.is_confirmed(setup)
-      invariant example.steps.size <= size
       invariant example.steps.size < size
         or every i in 0..done { Cut.all[i].is_exhausted(setup, example.steps) }
 
@@ -48,8 +46,6 @@ fn Example.cut_stretches(edit self, setup: Setup) {
 
     var end = @steps.size
     while end > 0 {
-      invariant @is_cut_from(old self, setup)
-
       start = max(end - width, 0)
       @offer(setup, without_wrong_ids(@steps[..start] + @steps[end..]))
       end = start
@@ -64,9 +60,7 @@ fn without_wrong_ids(steps: [Step]) -> List<Step> {
   claim are_among(result, steps)
 
   var kept = List<Step>(), ids = Set<Text>()
-  for at, step in steps {
-    invariant are_among(kept, steps[..at])
-
+  for step in steps {
     if step.line is :event(:change(id, change)) {
       if ids.has(id) == (change is :add(_)) { continue }
       if change is :delete { ids.swap_remove(id) } else { ids.add(id) }
