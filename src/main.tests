@@ -354,3 +354,30 @@ test "whatever name the module makes up, its report stays in comments" {
   expect run_module(faults.patched([("matches = []", made_up)]), "", ["--shrink"]) == 1
   for line in Stdout.out.lines()[1..] { expect history.parse_line(line) == :blank }
 }
+
+type Choice = Int where 0 <= it < 8
+
+test "a run passes with --shrink exactly when it does without, and stops at its first report" (
+  scope: Scope,
+  choices: [Choice; 6],
+) {
+  set_time_limit(120s)
+  source = each(faults.rounds_up(), faults.hides_ids(), faults.remembers_answers())
+  lines = ["pick 1", "age", "age", "hide 1", "show 1", "type a", "delete 1\nadd 1 B", "add 2 A"]
+  history = "add 1 A\npick 1\n" + choices.map(choice => lines[choice]).join("\n")
+  code = run_module(source, history, ["--compare", scope.name])
+  whole = replace(edit Stdout.out, []).utf8_lossy()
+  shrunk_code = run_module(source, history, ["--compare", scope.name, "--shrink"])
+  shrunk = Stdout.out.utf8_lossy()
+  expect (shrunk_code == 0) == (code == 0)
+
+  heading = whole.lines().first_where(line => line.ends_with(" differs")) else {
+    expect shrunk_code == code
+    expect shrunk.lines() == whole.lines().filter(line => line.ends_with("no differences"))
+    return
+  }
+
+  (place, some(rest)) = heading.cut(':') else panic("a report starts with its place")
+  is_cut_down = shrunk.contains(rest) and shrunk.ends_with("# first seen at {place}\n")
+  expect shrunk_code == 1 and (is_cut_down or shrunk.starts_with(heading))
+}
