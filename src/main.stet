@@ -262,7 +262,7 @@ fn check_history(options: Options, source: Text?) -> Ending {
   // Only `--shrink` stops, and only at a difference. Otherwise each lookup that differs is printed,
   // however the run ends, and then the run doesn't pass.
   claim match result {
-    :stopped(stop) => options.shrink and is_difference(stop.answers)
+    :stopped(stop) => options.shrink and is_difference(stop.answers) and are_own_lines(stop.played)
     :exit(_) => differences_are_printed(except: [])
   }
 
@@ -303,6 +303,11 @@ fn main() -> u8 {
   claim before check_history(given, loaded) {
     (any cli.read<Options>(_, _, _, _, _) returned read { identical(read, given) })
       and any read_module(_) returned text { text == loaded }
+  }
+
+  // The trials have that same module and `--top`.
+  claim before show_cause(_, tried, limit) {
+    any check_history(given, loaded) returned _ { tried == loaded and limit == given.top }
   }
 
   // Reading the options "fails" for --help, which exits with 0 too.

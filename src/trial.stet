@@ -31,6 +31,9 @@ fn can_be_typed(text: Str) -> Bool {
 // Returns the last line's answers if the trial reaches it, and they differ.
 pub fn run(setup: Setup, steps: [Step]) -> Answers? {
   claim if result is some(found) { found.differ() and found.typed == setup.typed }
+  claim if result is some(found) {
+    any play(used, tried) returned last { used == setup and tried == steps and last == found }
+  }
 
   if not can_be_typed(setup.typed) { return none }
 
