@@ -46,6 +46,8 @@ fn Example.cut_stretches(edit self, setup: Setup) {
 
     var end = @steps.size
     while end > 0 {
+      invariant @is_cut_from(old self, setup)  // The prover takes a long search to find this.
+
       start = max(end - width, 0)
       @offer(setup, without_wrong_ids(@steps[..start] + @steps[end..]))
       end = start
