@@ -53,11 +53,14 @@ type
 
 Those are your own lines, in their order, and then a `type` line for the text that differed. Save them and run them with the same `--module` and `--top`, and `--compare end`, to get the report in the comments. The difference wouldn't show without any one of your lines, any two that are next to each other, or all the events of one entry. There may still be a shorter history that shows it.
 
+Cutting down 200 entries and 2,000 more events took half a second for that fault. The time grows with the square of the lines that have to stay: a fault that needed 150 took 12 seconds, and one that needed 700 took two minutes.
+
 It has these limits:
 
 - If even all your lines don't show the difference again, it isn't cut down. You get its usual report, `can't be reproduced` on standard error, and the exit code 1. That happens when the module remembers a lookup that the command made by itself, or normalizes a name to a text that no `type` line can hold.
 - The module has to give the same answers in each run. If they depend on the clock, on chance or on the order of a set, which Python varies between runs, the history that's printed may vary too, and may not show the difference again.
 - Each shorter history is tried on a newly loaded module, but in the same Python process. The last module's imports, environment variables and patches to a library are undone first. Other changes to the interpreter, such as to its recursion limit, are not.
+- If the module crashes Python on a shorter history, the cutting goes on, with the crash's report on standard error. If it never returns, the command waits.
 
 ## A history
 The history is a UTF-8 file, or standard input. Its lines end with LF or CR LF, and any other line break inside one is refused. An ID is one word, and a NAME is the rest of the line. Blank lines and lines that start with `#` are skipped.
@@ -112,27 +115,38 @@ The proofs hold whatever Python answers, and "normalized" means what its functio
 - An event is refused exactly when its id is unknown, or for `add`, in use, or when the name that it gives is too long. It then changes nothing, and Python's side isn't given it. Any other is accepted, unless Python fails to normalize its name.
 - The tree never holds a normalized name or alias of more than 500 code points.
 
-**The comparison** (src/comparison.stet, src/roster.stet):
+**The comparison** (src/comparison.stet, src/roster.stet). With `--shrink`, a lookup is only owed until one has differed:
 
 - Both sides are given each accepted event once, and are asked about the same text with the same N.
 - Every name and alias that an event gives is remembered, and all the prefixes that "What's compared" lists are looked up. Those are prefixes of the normalized name, apart from any that ends in a space.
 - The last comparison also looks up each name as it was written and each of its later words, and looks up no text twice.
 - Two answers count as different unless they have the same ids, names and scores in the same order.
 
-**The verdict** (`main`):
+**The verdict** (`main`, `check_history`), unless `--shrink` stops at a difference:
 
 - A report is printed for every lookup that differs, even if a mistake in the history or an exception in Python then stops the run.
 - No event is made up or played twice. Each comes from the line that was just read.
-- Once the options are accepted, the exit code is 3 if a call to Python failed, and otherwise 2 if the input couldn't be read or a line was refused. Failing those, it's 1 if a lookup differed, and 0 if none did.
-- Apart from `--help`, it's only 0 or 1 if the input was read to its end, each line was parsed, each event was applied, each `type` line was compared and printed, and the last comparison was then made.
+- Once the options are accepted, the exit code is 3 if a call to Python failed, and otherwise 2 if the history or `--module`'s file couldn't be read or a line was refused. Failing those, it's 1 if a lookup differed, and 0 if none did.
+- Apart from `--help`, it's only 0 or 1 if the input was read to its end, each line was parsed, each event was applied, each `type` line was compared (and printed, without `--shrink`), and the last comparison was then made.
+
+**Cutting down** (`show_cause`, `shrink.cut_down`). A *trial* plays some of your lines to a newly loaded module and a new tree, and then looks up the text that differed:
+
+- A run only stops at a difference with `--shrink`, and at one that a lookup really found. It then exits with 1, and prints either a cut-down history or, if a trial of all the recorded lines didn't show it, the usual report.
+- The kept lines are lines that were read, trimmed, and in their order.
+- A trial of just those lines, with the same module and `--top`, differed on the same text, and gave the answers that are reported.
+- A trial was run without each kept line, each two neighbors and each entry's events, and none showed the difference.
 
 ## What's only tested
+- That a trial does just what a new run of its lines would. test/shrinking.py checks what's printed by real new runs.
+- That `--shrink` stops at the *first* difference, and has recorded every event and `type` line before it.
+- That a run passes with `--shrink` exactly when it passes without. Both are proved to pass on the same terms, but the proofs are about one run.
+- That `--module`'s code stays in the sandbox.
 - The Python module, and the glue that calls it. Generated histories compare the two sides on every prefix after every event, and check both against a plain model (src/model.tests), so a slip that's made in both is caught too. test/long_histories.py checks the built program against a model of its own, with thousands of entries.
 - That an exception or an answer of the wrong type comes back from Python as a failed call, and not as a panic. test/faulty_module.py plants such faults in the real module.
 - Python's normalization, and that it leaves a prefix of a normalized name as it is, but for a space at its end. The comparison relies on that to reach each branch of the tree.
 - That the last comparison looks up no other text.
-- Reading the options, opening the right file, and which lines are accepted and what each is parsed as.
-- The text of a report, including that it has both sides' scores, and the closing summary.
+- Reading the options, opening the right files, and which lines are accepted and what each is parsed as.
+- The text of a report, including that it has both sides' scores, of a cut-down history, and of the closing summary.
 
 ## What's checked at run time
 `--top` has to be at least 1. A count, or a score in the tree, that outgrew 64 bits would end the run with a panic.
