@@ -42,8 +42,6 @@ fn Example.cut_stretches(edit self, setup: Setup) {
 
   var width = @steps.size / 2
   while width > 2 {
-    invariant @is_cut_from(old self, setup)
-
     var end = @steps.size
     while end > 0 {
       invariant @is_cut_from(old self, setup)  // The prover takes a long search to find this.
