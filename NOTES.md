@@ -1,8 +1,7 @@
 # Notes
 
 ## Open questions
-- A module's own normalization can give a text that no `type` line can hold, such as one that starts with a space. `type TEXT` would then look up another text, so rule 8 couldn't hold, and `--shrink` says `can't be reproduced`. Should it cut anyway if that other text differs too?
-- Reports replace control characters, but a cut-down history has to keep them to be your own lines. So `--shrink` can send a history's escapes to the terminal. Is that all right?
+- The `--brief` ticket gives a text no report if it starts with a shorter one that was reported. That clashes with rule 6 when their tables aren't the same. With `--top 1`, "" may show a wrong score for Bus and "r" one for Rent, and Rent's would never be printed. The ticket doesn't name rule 6, so the rule is kept, and such a text gets its own report. Should `--brief` be an exception to rule 6, and leave those tables out too? It would print much less for a long history.
 
 ## Rules that must always hold
 1. Suggestions come highest score first, and equal scores come in alphabetical order.
@@ -16,6 +15,8 @@
 9. It would no longer do so without any one line, any two lines that are next to each other, or all the events of any one entry.
 10. A run passes with `--shrink` exactly when it passes without, and a difference that it finds is always shown with both sides' scores.
 11. A module that I name gets no more access to the machine than the built-in one has.
+12. With `--brief`, each text that differs at a place is named there exactly once, in a heading or after `also`.
+13. `--brief` changes neither the summary nor the exit code.
 
 ## Other rules
 - A pick adds 100. Aging halves every score, rounding down, and happens when the history says so, not by the clock.
@@ -30,6 +31,8 @@
 - Hiding a hidden entry, showing a visible one, repeating an alias and removing one that isn't there do nothing. Aliases are compared in their normalized form.
 - Typed text with no letters or digits matches every entry. A space at its end is ignored.
 - Without `--shrink`, a difference is reported, and counted, each time that its text is compared. The differences at one place come in code point order of their texts, so "Rent" is before "r".
+- With `--brief`, a text gets no report of its own if it starts with a shorter one that was reported at the same place with the same table. It's named under that report, after `also`, in code point order and quoted as in a heading. "Starts with" goes by code points. That holds for what's found before a mistake or an exception too. With `--shrink`, `--brief` changes nothing.
+- Tables are the same if both sides' rows are, in the same order, including the rows that agree. The report that a text is named under needn't be the last one before it.
 - `--module`'s file is read and loaded before the history is opened, so its error comes first. It's loaded as an import of `autocomplete` would load it, so it may have a byte-order mark, and its `__main__` block doesn't run.
 - When `--shrink` leaves out an entry, an id that's added again after its `delete` is another entry.
 - The white space that's taken off a kept line is what any run ignores. A no-break space at the end of a name is part of the name, and stays.

@@ -53,6 +53,8 @@ type
 
 Those are your own lines, in their order, and then a `type` line for the text that differed. Save them and run them with the same `--module` and `--top`, and `--compare end`, to get the report in the comments. The difference wouldn't show without any one of your lines, any two that are next to each other, or all the events of one entry. There may still be a shorter history that shows it.
 
+A cut-down history keeps its control characters, since it has to be your own lines. Only the report in its comments has them replaced. So a history's escapes can reach the terminal, unless you send the output to a file.
+
 Cutting down 200 entries and 2,000 more events took half a second for that fault. The time grows with the square of the lines that have to stay: a fault that needed 150 took 12 seconds, and one that needed 700 took two minutes.
 
 It has these limits:
