@@ -1,0 +1,26 @@
+// For `--brief`: finds the texts that would only repeat a shorter text's table.
+import ./comparison { Answers }
+
+// One report. `first` is in its heading, and the `repeats` are only named under it.
+pub data Group { first: Answers, repeats: List<Answers> = [] }
+
+// Starting with the shorter text isn't enough. A longer one can have other rows, and then its
+// scores would never be shown.
+fn is_repeat(longer: Answers, shorter: Answers) -> Bool {
+  longer.typed.starts_with(shorter.typed)
+    and longer.from_scan == shorter.from_scan
+    and longer.from_tree == shorter.from_tree
+}
+
+// Takes one place's answers, in order of their texts, and keeps that order.
+pub fn group(found: [Answers]) -> List<Group> {
+  var groups = List<Group>()
+  for answers in found {
+    match groups.find_last_where(earlier => is_repeat(answers, earlier.first)) {
+      some(at) => groups[at].repeats.push(answers)
+      none => groups.push(Group { first: answers })
+    }
+  }
+
+  groups
+}
