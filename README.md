@@ -30,6 +30,18 @@ line 6: "re" differs
 
 It exits with 0 if the two agree, 1 if they differ, 2 for a mistake in the history or the options, and 3 if the Python module raises an exception or returns something that can't be compared, such as a score of 12.5.
 
+## Leaving out repeats
+One wrong score can print the same table for each prefix of a name. With `--brief`, a text that starts with a shorter one that was reported, and has the same table, is only named under that report:
+
+```text
+line 5: "" differs
+       old module  score  prefix tree  score
+!  1.  Rent [1]       13  Rent [1]        12
+  also "r", "re", "ren", "rent"
+```
+
+A text whose table has any other row keeps its own report, so no score is left out. "Starts with" goes by code points, so "Rent" starts with "" and not with "r". Each line of the history starts afresh, and so does the end. `--brief` changes neither the summary, the exit code nor what a `type` line prints, and with `--shrink` it changes nothing.
+
 ## Your own copy of the module
 `--module FILE` checks the Python source in FILE in place of legacy/autocomplete.py. It's called in just the same way, and both sides normalize by it. It runs in the same sandbox, without your files or the network, and what it prints goes to standard error. The exit code is 2 if FILE can't be read or isn't UTF-8, and 3 if loading it fails.
 

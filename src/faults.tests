@@ -17,6 +17,9 @@ pub fn patched(edits: [(Str, Str)]) -> Text {
 
 pub fn rounds_up() -> Text { patched([("score //= 2", "score = (entry.score + 1) // 2")]) }
 
+// A renamed entry is still found by its first name.
+pub fn keeps_old_key() -> Text { patched([("entry.key = normalize(name)", "pass")]) }
+
 // Hidden entries take up places among the best.
 pub fn hides_too_late() -> Text {
   patched([

@@ -1,4 +1,4 @@
-// suggest-check [--top N] [--compare SCOPE] [--module FILE] [--shrink] [HISTORY]
+// suggest-check [--top N] [--compare SCOPE] [--module FILE] [--shrink] [--brief] [HISTORY]
 //
 // Plays a history to the older Python autocomplete and to the prefix tree that replaces it, and
 // prints each text whose suggestions differ.
@@ -6,6 +6,7 @@ import cli
 import glue
 import io
 import system
+import ./brief
 import ./comparison { Answers, Comparison, Interrupted, Scope }
 import ./history
 import ./ranking { Limit }
@@ -26,6 +27,7 @@ data Options {
   compare: Scope = :changed,  // which prefixes to compare after each event
   module: cli.File?,  // a Python file to check in place of the built-in module
   shrink: Bool,  // stop at the first difference, and print a short history that shows it
+  brief: Bool,  // don't print a table again for each longer prefix
 }
 
 Options is cli.Cli {
@@ -46,20 +48,25 @@ fn print(text: Str) {
   Console.print(text.trim_suffix("\n"))
 }
 
-fn show(place: Str, shown: [Answers]) {
-  claim every answers in shown { is_printed(answers) }
+fn show(place: Str, shown: [Answers], is_brief: Bool) {
+  claim every answers in shown { is_shown(answers, is_brief) }
+  claim if shown is [only] { is_printed(only) }  // So a `type` line is printed as usual.
 
-  for answers in shown { print(report.answers(place, answers)) }
+  if is_brief {
+    for group in brief.group(shown) { print(report.group(place, group)) }
+  } else {
+    for answers in shown { print(report.answers(place, answers)) }
+  }
 }
 
 // With `--shrink`, this prints nothing, and returns the difference to stop at, if there is one.
-fn show_or_stop(comparison: Comparison, place: Str, found: [Answers]) -> Answers? {
+fn show_or_stop(comparison: Comparison, place: Str, found: [Answers], is_brief: Bool) -> Answers? {
   if comparison.stops_early { return found.first_where(answers => answers.differ()) }
-  show(place, found)
+  show(place, found, is_brief)
   none
 }
 
-fn play(edit comparison: Comparison, line: history.Line, place: Str) -> Answers? {
+fn play(edit comparison: Comparison, line: history.Line, place: Str, is_brief: Bool) -> Answers? {
   claim python_failed() == (fails glue.LibraryError or fails Interrupted)
   claim fails == (python_failed() or history_failed())
   claim if succeeds and comparison.stops_early { (result is none) == not has_difference() }
@@ -67,11 +74,11 @@ fn play(edit comparison: Comparison, line: history.Line, place: Str) -> Answers?
   claim if succeeds and line is :typed(text) { is_answered(text, comparison.stops_early) }
   claim comparison.stops_early == old comparison.stops_early
   claim if fails Interrupted(stop) {
-    differences_are_printed(except: stop.differing)
+    differences_are_printed(is_brief, except: stop.differing)
   } else if succeeds and result is some(answers) {
     comparison.stops_early and is_difference(answers)
   } else {
-    differences_are_printed(except: [])
+    differences_are_printed(is_brief, except: [])
   }
 
   claim if succeeds {
@@ -85,19 +92,24 @@ fn play(edit comparison: Comparison, line: history.Line, place: Str) -> Answers?
     :blank => []
   }
 
-  show_or_stop(comparison, place, found)
+  show_or_stop(comparison, place, found, is_brief)
 }
 
 // `place` is left saying how far it got, for the message if it fails.
-fn play_history(edit comparison: Comparison, file: cli.File?, edit place: Text) -> Stop? {
+fn play_history(
+  edit comparison: Comparison,
+  file: cli.File?,
+  edit place: Text,
+  is_brief: Bool,
+) -> Stop? {
   proved require comparison.differences == 0
   claim if succeeds { has_difference() == (comparison.differences != 0) }
   claim if fails Interrupted(stop) {
-    differences_are_printed(except: stop.differing)
+    differences_are_printed(is_brief, except: stop.differing)
   } else if succeeds and result is some(first) {
     comparison.stops_early and is_difference(first.answers)
   } else {
-    differences_are_printed(except: [])
+    differences_are_printed(is_brief, except: [])
   }
 
   claim if succeeds and result is some(first) { are_own_lines(first.played) }
@@ -110,7 +122,7 @@ fn play_history(edit comparison: Comparison, file: cli.File?, edit place: Text) 
   var reader = io.reader_or_stdin(file?.path()), line_number = 0, played = List<Step>()
   while reader.read_line() is some(line) {
     invariant comparison.differences >= 0 and has_difference() == (comparison.differences > 0)
-    invariant differences_are_printed(except: [])
+    invariant differences_are_printed(is_brief, except: [])
     invariant lines_are_parsed()
       and events_are_applied()
       and typing_is_answered(comparison.stops_early)
@@ -121,7 +133,7 @@ fn play_history(edit comparison: Comparison, file: cli.File?, edit place: Text) 
     line_number += 1
     place = "line {line_number}"
     parsed = history.parse_line(line)
-    difference = play(edit comparison, parsed, place)
+    difference = play(edit comparison, parsed, place, is_brief)
 
     // A `type` line that differs is that lookup, and doesn't come before it.
     is_step = parsed is :event(_) or parsed is :typed(_) and difference is none
@@ -134,7 +146,7 @@ fn play_history(edit comparison: Comparison, file: cli.File?, edit place: Text) 
 
   place = "end"
   differing = comparison.finish()
-  Stop { place, answers: try show_or_stop(comparison, place, differing), played }
+  Stop { place, answers: try show_or_stop(comparison, place, differing, is_brief), played }
 }
 
 fn show_cause(stop: Stop, source: Text?, limit: Limit) {
@@ -150,7 +162,7 @@ fn show_cause(stop: Stop, source: Text?, limit: Limit) {
   match shrink.cut_down(Setup { source, limit, typed: stop.answers.typed }, stop.played) {
     some(example) => print(report.cut_down(stop.place, example))
     none => {
-      show(stop.place, [stop.answers])
+      show(stop.place, [stop.answers], is_brief: false)
       Log.line("suggest-check: this difference can't be reproduced from the history's own lines")
     }
   }
@@ -180,6 +192,16 @@ spec fn is_printed(answers: Answers) -> Bool {
   }
 }
 
+spec fn is_shown(answers: Answers, is_brief: Bool) -> Bool {
+  if is_brief { is_printed_in_group(answers) } else { is_printed(answers) }
+}
+
+spec fn is_printed_in_group(answers: Answers) -> Bool {
+  any report.group(_, group) returned text {
+    group.shows(answers) and any print(printed) returned _ { printed == text }
+  }
+}
+
 spec fn is_example_printed(example: shrink.Example) -> Bool {
   any report.cut_down(_, shown) returned text {
     shown == example and any print(printed) returned _ { printed == text }
@@ -196,9 +218,9 @@ spec fn are_own_lines(steps: [Step]) -> Bool {
 }
 
 // Each lookup that differed has been printed since, apart from the listed ones.
-spec fn differences_are_printed(except: [Answers]) -> Bool {
+spec fn differences_are_printed(is_brief: Bool, except: [Answers]) -> Bool {
   after Comparison.look_up(_, _) returned answers {
-    not answers.differ() or except.has(answers) or is_printed(answers)
+    not answers.differ() or except.has(answers) or is_shown(answers, is_brief)
   }
 }
 
@@ -263,7 +285,7 @@ fn check_history(options: Options, source: Text?) -> Ending {
   // however the run ends, and then the run doesn't pass.
   claim match result {
     :stopped(stop) => options.shrink and is_difference(stop.answers) and are_own_lines(stop.played)
-    :exit(_) => differences_are_printed(except: [])
+    :exit(_) => differences_are_printed(options.brief, except: [])
   }
 
   claim if result is :exit(0) { not has_difference() }
@@ -278,14 +300,14 @@ fn check_history(options: Options, source: Text?) -> Ending {
   }
 
   var place = ""
-  stopped = play_history(edit comparison, options.history, edit place) catch e {
+  stopped = play_history(edit comparison, options.history, edit place, options.brief) catch e {
     at = system.unquoted_line(place)
     return :exit(match e {
       io.Error(reason) => io.report(2, "suggest-check: {reason}")
       history.Problem(problem) => io.report(2, "suggest-check: {at}: {problem.message}")
       glue.LibraryError(error) => report_exception(place, error)
       Interrupted(stop) => {
-        show(place, stop.differing)
+        show(place, stop.differing, options.brief)
         report_exception(place, stop.error)
       }
     })

@@ -381,3 +381,161 @@ test "a run passes with --shrink exactly when it does without, and stops at its 
   is_cut_down = shrunk.contains(rest) and shrunk.ends_with("# first seen at {place}\n")
   expect shrunk_code == 1 and (is_cut_down or shrunk.starts_with(heading))
 }
+
+const rent = "add 1 Rent\npick 1\nage\nage\nage\n"
+
+const rent_table =
+  "       old module  score  prefix tree  score\n!  1.  Rent [1]       13  Rent [1]        12"
+
+test "--brief names the longer prefixes under one table, and each place starts afresh" {
+  expect run_module(faults.rounds_up(), rent, ["--brief"]) == 1
+  expect Stdout.out == """
+    line 5: "" differs
+    {rent_table}
+      also "r", "re", "ren", "rent"
+    end: "" differs
+    {rent_table}
+      also "Rent", "r", "re", "ren", "rent"
+    5 events, 31 lookups compared, 11 differences
+
+    """
+}
+
+test "--brief reports each text that starts with no reported one" {
+  history = "add b Budget\nadd r Rent\nadd t Tax\npick b\npick b\npick r\npick t\nage\nage\nage\n"
+  expect run_module(faults.rounds_up(), history, ["--brief", "--top", "1", "--compare", "end"]) == 1
+  expect Stdout.out == """
+    end: "Rent" differs
+           old module  score  prefix tree  score
+    !  1.  Rent [r]       13  Rent [r]        12
+    end: "Tax" differs
+           old module  score  prefix tree  score
+    !  1.  Tax [t]        13  Tax [t]         12
+    end: "r" differs
+           old module  score  prefix tree  score
+    !  1.  Rent [r]       13  Rent [r]        12
+      also "re", "ren", "rent"
+    end: "t" differs
+           old module  score  prefix tree  score
+    !  1.  Tax [t]        13  Tax [t]         12
+      also "ta", "tax"
+    10 events, 17 lookups compared, 9 differences
+
+    """
+}
+
+test "--brief shows a name that's stale and one that's missing" {
+  expect run_module(faults.keeps_old_key(), "add 1 Rent\nrename 1 Review\n", ["--brief"]) == 1
+  expect Stdout.out == """
+    line 2: "ren" differs
+           old module  score  prefix tree  score
+    !  1.  Review [1]      0  (none)           -
+      also "rent"
+    line 2: "rev" differs
+           old module  score  prefix tree  score
+    !  1.  (none)          -  Review [1]       0
+      also "revi", "revie", "review"
+    end: "Rent" differs
+           old module  score  prefix tree  score
+    !  1.  Review [1]      0  (none)           -
+    end: "Review" differs
+           old module  score  prefix tree  score
+    !  1.  (none)          -  Review [1]       0
+    end: "ren" differs
+           old module  score  prefix tree  score
+    !  1.  Review [1]      0  (none)           -
+      also "rent"
+    end: "rev" differs
+           old module  score  prefix tree  score
+    !  1.  (none)          -  Review [1]       0
+      also "revi", "revie", "review"
+    2 events, 25 lookups compared, 14 differences
+
+    """
+}
+
+test "--brief doesn't hide one wrong score under the table of another" {
+  history = "add 2 Bus\npick 2\npick 2\npick 2\n{rent}"
+  expect run_module(faults.rounds_up(), history, ["--brief", "--top", "1", "--compare", "end"]) == 1
+  expect Stdout.out == """
+    end: "" differs
+           old module  score  prefix tree  score
+    !  1.  Bus [2]        38  Bus [2]         37
+      also "Bus", "b", "bu", "bus"
+    end: "Rent" differs
+    {rent_table}
+    end: "r" differs
+    {rent_table}
+      also "re", "ren", "rent"
+    9 events, 10 lookups compared, 10 differences
+
+    """
+}
+
+test "--brief leaves type lines as they are" {
+  history = "{rent}type r\ntype re\ntype x\n"
+  expect run_module(faults.rounds_up(), history, ["--brief", "--compare", "end"]) == 1
+  expect Stdout.out == """
+    line 6: "r" differs
+    {rent_table}
+    line 7: "re" differs
+    {rent_table}
+    line 8: "x" suggests nothing
+    end: "" differs
+    {rent_table}
+      also "Rent", "r", "re", "ren", "rent"
+    5 events, 9 lookups compared, 8 differences
+
+    """
+}
+
+test "--brief changes nothing in a run that passes" {
+  expect run("add 1 Rent\nadd 2 Review\npick 2\ntype re\n", ["--brief"]) == 0
+  expect Stdout.out == """
+    line 4: "re" suggests
+      1.  Review [2]  100
+      2.  Rent [1]      0
+    3 events, 31 lookups compared, no differences
+
+    """
+}
+
+test "--brief prints what was found before a mistake" {
+  expect run_module(faults.rounds_up(), "{rent}pick 2\n", ["--brief"]) == 2
+  expect Log.lines == ["suggest-check: line 6: no entry has this id"]
+  expect Stdout.out == """
+    line 5: "" differs
+    {rent_table}
+      also "r", "re", "ren", "rent"
+
+    """
+}
+
+test "--brief prints what was found before an exception at the same place" {
+  source = faults.rounds_up().replace("matches = []", "matches = []; assert prefix != 'ren'")
+  expect run_module(source, rent, ["--brief", "--compare", "end"]) == 3
+  expect Log.lines[0].starts_with("suggest-check: end: the old module failed")
+  expect Stdout.out == """
+    end: "" differs
+    {rent_table}
+      also "Rent", "r", "re"
+
+    """
+}
+
+test "--brief changes nothing with --shrink" {
+  expect run_module(faults.rounds_up(), rent, ["--brief", "--shrink"]) == 1
+  expect Stdout.out == """
+    add 1 Rent
+    pick 1
+    age
+    age
+    age
+    type
+    # line 6: "" differs
+    #        old module  score  prefix tree  score
+    # !  1.  Rent [1]       13  Rent [1]        12
+    # first seen at line 5
+
+    """
+}

@@ -2,6 +2,7 @@
 // replaced. `place` says where in the history a lookup was made.
 import printf
 import unicode
+import ./brief { Group }
 import ./comparison { Answers }
 import ./scanner { Row }
 import ./shrink { Example }
@@ -9,7 +10,7 @@ import ./trial
 
 // Shows one list if the two sides agree, and otherwise both, with a ! on each rank that differs.
 pub fn answers(place: Str, found: Answers) -> Text {
-  heading = "{place}: \"{printf.replace_control_chars(found.typed)}\""
+  heading = "{place}: {quoted(found.typed)}"
   if found.differ() { return "{heading} differs\n{side_by_side(found)}" }
   if found.from_tree.is_empty() { return "{heading} suggests nothing\n" }
 
@@ -17,6 +18,15 @@ pub fn answers(place: Str, found: Answers) -> Text {
   for at, row in found.from_tree { rows.push(["  {at + 1}."] + cells(row)) }
   "{heading} suggests\n{unicode.format_table(rows, [:right, :left, :right])}"
 }
+
+// The first text's report, and a line that names the others, if there are any.
+pub fn group(place: Str, shown: Group) -> Text {
+  first = answers(place, shown.first)
+  if shown.repeats.is_empty() { return first }
+  "{first}  also {shown.repeats.map(repeat => quoted(repeat.typed)).join(", ")}\n"
+}
+
+fn quoted(typed: Str) -> Text { "\"{printf.replace_control_chars(typed)}\"" }
 
 fn side_by_side(found: Answers) -> Text {
   var rows: List<List<Text>> = [["", "", "old module", "score", "prefix tree", "score"]]

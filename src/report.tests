@@ -61,5 +61,13 @@ test "a history can't send escapes to the terminal" {
   expect not text.contains("\u{1b}") and not text.contains("\u{9b}")
 }
 
+test "repeats are named on one more line, and quoted as in a heading" {
+  first = Answers { typed: "a", from_scan: [row("1", "A", 0)], from_tree: [] }
+  repeats = ["a\u{1b}", "a\", \"b", "aé"].map(typed => Answers { ..first, typed })
+  expect group("end", Group { first }) == answers("end", first)
+  expect group("end", Group { first, repeats })
+    == answers("end", first) + "  also \"a\u{fffd}\", \"a\", \"b\", \"aé\"\n"
+}
+
 expect summary(1, 1200, 0) == "1 event, 1,200 lookups compared, no differences\n"
 expect summary(2, 1, 1) == "2 events, 1 lookup compared, 1 difference\n"
