@@ -539,3 +539,47 @@ test "--brief changes nothing with --shrink" {
 
     """
 }
+
+// A report as it's printed, with the quoted texts that it names. The summary is one with no text.
+data Printed { place: Text, texts: List<Text>, rows: List<Text> }
+
+fn take_reports() -> List<Printed> {
+  output = replace(edit Stdout.out, []).utf8_lossy()
+  var reports = List<Printed>()
+  for line in output.lines() {
+    if line.strip_prefix("  also ") is some(rest) {
+      for text in rest.split_text(", ") { reports[reports.size - 1].texts.push(text) }
+    } else if line.starts_with(" ") or line.starts_with("!") {
+      reports[reports.size - 1].rows.push(line)
+    } else if line.strip_suffix(" differs") is some(heading)
+        and heading.cut_text(": ") is (place, some(text)) {
+      reports.push(Printed { place, texts: [text], rows: [] })
+    } else {
+      reports.push(Printed { place: line, texts: [], rows: [] })
+    }
+  }
+
+  reports
+}
+
+// What the reports would be if each text had its own, in an order that doesn't depend on theirs.
+fn unfolded(reports: [Printed]) -> List<(Text, Text, List<Text>)> {
+  reports.flat_map(one => one.texts.map(text => (one.place, text, one.rows))).sorted()
+}
+
+test "--brief names each difference once, under its own table, and changes nothing else" (
+  scope: Scope,
+  choices: [Choice; 6],
+) {
+  set_time_limit(120s)
+  source = each(faults.rounds_up(), faults.keeps_old_key(), faults.remembers_answers())
+  lines = ["pick 2", "age", "age", "hide 1", "rename 2 Ba", "type a", "alias 1 B", "add 3 A b"]
+  history = "add 1 Ab\nadd 2 Aa\npick 1\nage\n" + choices.map(choice => lines[choice]).join("\n")
+  options: List<Text> = ["--compare", scope.name, "--top", "2"]
+  code = run_module(source, history, options)
+  full = take_reports()
+  expect run_module(source, history, options + ["--brief"]) == code
+  short = take_reports()
+  expect unfolded(short) == unfolded(full)
+  expect short.filter(one => one.texts.is_empty()) == full.filter(one => one.texts.is_empty())
+}
