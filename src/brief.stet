@@ -25,6 +25,8 @@ pub fn group(found: [Answers]) -> List<Group> {
     any one in result { one.shows(answers) }
   }
 
+  claim if found is [only] { result == [Group { first: only }] }
+
   var groups = List<Group>()
   for answers in found {
     match groups.find_last_where(earlier => is_repeat(answers, earlier.first)) {

@@ -53,10 +53,18 @@ fn show(place: Str, shown: [Answers], is_brief: Bool) {
   claim if shown is [only] { is_printed(only) }  // So a `type` line is printed as usual.
 
   if is_brief {
-    for group in brief.group(shown) { print(report.group(place, group)) }
+    show_groups(place, brief.group(shown))
   } else {
     for answers in shown { print(report.answers(place, answers)) }
   }
+}
+
+fn show_groups(place: Str, groups: [brief.Group]) {
+  claim every group in groups { is_group_printed(group) }
+  claim every group in groups { group.repeats.size > 0 or is_printed(group.first) }
+  claim print.calls.size == groups.size
+
+  for group in groups { print(report.group(place, group)) }
 }
 
 // With `--shrink`, this prints nothing, and returns the difference to stop at, if there is one.
@@ -194,6 +202,12 @@ spec fn is_printed(answers: Answers) -> Bool {
 
 spec fn is_shown(answers: Answers, is_brief: Bool) -> Bool {
   if is_brief { is_printed_in_group(answers) } else { is_printed(answers) }
+}
+
+spec fn is_group_printed(group: brief.Group) -> Bool {
+  any report.group(_, shown) returned text {
+    shown == group and any print(printed) returned _ { printed == text }
+  }
 }
 
 spec fn is_printed_in_group(answers: Answers) -> Bool {
