@@ -1,5 +1,5 @@
 // For `--brief`: finds the texts that would only repeat a shorter text's table.
-import ./comparison { Answers }
+import ./comparison { Answers, has_no_text_twice }
 
 // One report. `first` is in its heading, and the `repeats` are only named under it.
 pub data Group { first: Answers, repeats: List<Answers> = [] }
@@ -9,6 +9,15 @@ pub spec fn Group.shows(self, answers: Answers) -> Bool {
   (@first == answers or @repeats.has(answers))
     and identical(@first.from_scan, answers.from_scan)
     and identical(@first.from_tree, answers.from_tree)
+}
+
+spec fn times_found(found: [Answers], text: Str) -> Int {
+  found.count(answers => answers.typed == text)
+}
+
+// How many times the text is named, in a heading or under one.
+pub spec fn times_named(groups: [Group], text: Str) -> Int {
+  groups.sum(one => Int(one.first.typed == text) + times_found(one.repeats, text))
 }
 
 // Starting with the shorter text isn't enough. A longer one can have other rows, and then its
@@ -23,6 +32,20 @@ fn is_repeat(longer: Answers, shorter: Answers) -> Bool {
 pub fn group(found: [Answers]) -> List<Group> {
   claim every answers in found {
     any one in result { one.shows(answers) }
+  }
+
+  claim every text: Text { times_named(result, text) == times_found(found, text) }
+  claim if has_no_text_twice(found) {
+    every answers in found { times_named(result, answers.typed) == 1 }
+  }
+
+  // Only a text that starts with a heading's goes under it, and no heading could have.
+  claim every one in result {
+    every repeat in one.repeats { repeat.typed.starts_with(one.first.typed) }
+  }
+
+  claim every j in 0..result.size {
+    every i in 0..j { not is_repeat(result[j].first, result[i].first) }
   }
 
   claim if found is [only] { result == [Group { first: only }] }

@@ -80,6 +80,12 @@ spec fn are_the_differences(found: [Answers]) -> Bool {
     }
 }
 
+pub spec fn has_no_text_twice(found: [Answers]) -> Bool {
+  every j in 0..found.size {
+    every i in 0..j { found[i].typed != found[j].typed }
+  }
+}
+
 pub fn Comparison.new(
   limit: Limit,
   scope: Scope,
@@ -175,6 +181,8 @@ pub fn Comparison.apply(edit self, event: Event) -> List<Answers> {
     are_the_differences(result) and @differences == old @differences + result.size
   }
 
+  claim if succeeds { has_no_text_twice(result) }
+  claim if fails Interrupted(stop) { has_no_text_twice(stop.differing) }
   claim if fails Interrupted(stop) {
     are_the_differences(stop.differing)
   } else {
@@ -213,6 +221,8 @@ fn Comparison.compare_all(edit self) -> List<Answers> {
     are_the_differences(result) and @differences == old @differences + result.size
   }
 
+  claim if succeeds { has_no_text_twice(result) }
+  claim if fails Interrupted(stop) { has_no_text_twice(stop.differing) }
   claim if fails Interrupted(stop) {
     are_the_differences(stop.differing)
   } else {
@@ -239,6 +249,8 @@ pub fn Comparison.finish(edit self) -> List<Answers> {
     are_the_differences(result) and @differences == old @differences + result.size
   }
 
+  claim if succeeds { has_no_text_twice(result) }
+  claim if fails Interrupted(stop) { has_no_text_twice(stop.differing) }
   claim if fails Interrupted(stop) {
     are_the_differences(stop.differing)
   } else {
@@ -276,6 +288,8 @@ fn Comparison.compare(edit self, texts: [Str]) -> List<Answers> {
     are_the_differences(result) and @differences == old @differences + result.size
   }
 
+  claim if succeeds { has_no_text_twice(result) }
+  claim if fails Interrupted(stop) { has_no_text_twice(stop.differing) }
   claim if fails Interrupted(stop) {
     are_the_differences(stop.differing)
   } else {
@@ -283,7 +297,12 @@ fn Comparison.compare(edit self, texts: [Str]) -> List<Answers> {
   }
 
   var differing = List<Answers>()
-  for text in texts {
+  for at, text in texts {
+    invariant has_no_text_twice(differing)
+    invariant every earlier in differing {
+      every later in at..texts.size { earlier.typed != texts[later] }
+    }
+
     answers = @look_up(text) catch error { fail Interrupted { error, differing } }
     if answers.differ() {
       differing.push(answers)

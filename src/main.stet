@@ -7,7 +7,7 @@ import glue
 import io
 import system
 import ./brief
-import ./comparison { Answers, Comparison, Interrupted, Scope }
+import ./comparison { Answers, Comparison, Interrupted, Scope, has_no_text_twice }
 import ./history
 import ./ranking { Limit }
 import ./replacement
@@ -49,8 +49,13 @@ fn print(text: Str) {
 }
 
 fn show(place: Str, shown: [Answers], is_brief: Bool) {
+  proved require has_no_text_twice(shown)
   claim every answers in shown { is_shown(answers, is_brief) }
   claim if shown is [only] { is_printed(only) }  // So a `type` line is printed as usual.
+  claim if is_brief { show_groups.calls.size == 1 }
+  claim before show_groups(_, groups) {
+    every answers in shown { brief.times_named(groups, answers.typed) == 1 }
+  }
 
   if is_brief {
     show_groups(place, brief.group(shown))
@@ -69,6 +74,8 @@ fn show_groups(place: Str, groups: [brief.Group]) {
 
 // With `--shrink`, this prints nothing, and returns the difference to stop at, if there is one.
 fn show_or_stop(comparison: Comparison, place: Str, found: [Answers], is_brief: Bool) -> Answers? {
+  proved require has_no_text_twice(found)
+
   if comparison.stops_early { return found.first_where(answers => answers.differ()) }
   show(place, found, is_brief)
   none
@@ -81,6 +88,7 @@ fn play(edit comparison: Comparison, line: history.Line, place: Str, is_brief: B
   claim if succeeds and line is :event(given) { Comparison.apply(event: given) returned _ }
   claim if succeeds and line is :typed(text) { is_answered(text, comparison.stops_early) }
   claim comparison.stops_early == old comparison.stops_early
+  claim if fails Interrupted(stop) { has_no_text_twice(stop.differing) }
   claim if fails Interrupted(stop) {
     differences_are_printed(is_brief, except: stop.differing)
   } else if succeeds and result is some(answers) {
@@ -112,6 +120,7 @@ fn play_history(
 ) -> Stop? {
   proved require comparison.differences == 0
   claim if succeeds { has_difference() == (comparison.differences != 0) }
+  claim if fails Interrupted(stop) { has_no_text_twice(stop.differing) }
   claim if fails Interrupted(stop) {
     differences_are_printed(is_brief, except: stop.differing)
   } else if succeeds and result is some(first) {
