@@ -42,6 +42,8 @@ line 5: "" differs
 
 A text whose table has any other row keeps its own report, so no score is left out. "Starts with" goes by code points, so "Rent" starts with "" and not with "r". Each line of the history starts afresh, and so does the end. `--brief` changes neither the summary, the exit code nor what a `type` line prints, and with `--shrink` it changes nothing.
 
+For a module that rounds up, it cut the 7,227 reports at the end of 3,000 entries to 4,068, and took no longer. Its own time grows with the square of the reports that are left at one place, so 50,000 texts that each had a different table added 10 seconds.
+
 ## Your own copy of the module
 `--module FILE` checks the Python source in FILE in place of legacy/autocomplete.py. It's called in just the same way, and both sides normalize by it. It runs in the same sandbox, without your files or the network, and what it prints goes to standard error. The exit code is 2 if FILE can't be read or isn't UTF-8, and 3 if loading it fails.
 
@@ -138,10 +140,15 @@ The proofs hold whatever Python answers, and "normalized" means what its functio
 
 **The verdict** (`main`, `check_history`), unless `--shrink` stops at a difference:
 
-- A report is printed for every lookup that differs, even if a mistake in the history or an exception in Python then stops the run.
+- A report is printed for every lookup that differs, even if a mistake in the history or an exception in Python then stops the run. With `--brief`, that may be another text's report that names it, and has exactly its rows on both sides.
 - No event is made up or played twice. Each comes from the line that was just read.
 - Once the options are accepted, the exit code is 3 if a call to Python failed, and otherwise 2 if the history or `--module`'s file couldn't be read or a line was refused. Failing those, it's 1 if a lookup differed, and 0 if none did.
 - Apart from `--help`, it's only 0 or 1 if the input was read to its end, each line was parsed, each event was applied, each `type` line was compared (and printed, without `--shrink`), and the last comparison was then made.
+
+**Leaving out repeats** (`show`, `brief.group`). With `--brief`:
+
+- Each text that differs at a place is put in that place's reports exactly once, as a heading or under one. Each of those reports is printed once.
+- A text only goes under a heading whose text it starts with.
 
 **Cutting down** (`show_cause`, `shrink.cut_down`). A *trial* plays some of your lines to a newly loaded module and a new tree, and then looks up the text that differed:
 
@@ -154,13 +161,14 @@ The proofs hold whatever Python answers, and "normalized" means what its functio
 - That a trial does just what a new run of its lines would. test/shrinking.py checks what's printed by real new runs.
 - That `--shrink` stops at the *first* difference, and has recorded every event and `type` line before it.
 - That a run passes with `--shrink` exactly when it passes without. Both are proved to pass on the same terms, but the proofs are about one run.
+- That `--brief` leaves out every table that it should, and changes neither the summary nor the exit code. The exit code is proved to follow the same rule either way, but the proofs are about one run. test/brief.py compares long runs with and without it.
 - That `--module`'s code stays in the sandbox.
 - The Python module, and the glue that calls it. Generated histories compare the two sides on every prefix after every event, and check both against a plain model (src/model.tests), so a slip that's made in both is caught too. test/long_histories.py checks the built program against a model of its own, with thousands of entries.
 - That an exception or an answer of the wrong type comes back from Python as a failed call, and not as a panic. test/faulty_module.py plants such faults in the real module.
 - Python's normalization, and that it leaves a prefix of a normalized name as it is, but for a space at its end. The comparison relies on that to reach each branch of the tree.
 - That the last comparison looks up no other text.
 - Reading the options, opening the right files, and which lines are accepted and what each is parsed as.
-- The text of a report, including that it has both sides' scores, of a cut-down history, and of the closing summary.
+- The text of a report, including that it has both sides' scores, of its `also` line, including the order, of a cut-down history, and of the closing summary.
 
 ## What's checked at run time
 `--top` has to be at least 1. A count, or a score in the tree, that outgrew 64 bits would end the run with a panic.
