@@ -99,7 +99,7 @@ An entry matches if its name or an alias starts with the typed text. Both sides 
 ## What's compared
 `--top N` is how many suggestions the box shows, 5 by default. When the history ends, these texts are compared for every name and alias that it ever gave, even one that's since gone:
 
-- Every prefix of its normalized form.
+- Every prefix of its normalized form, unless the prefix ends in a space.
 - The whole name, as it was written.
 - Each word after the first of its normalized form, whole and by itself.
 
@@ -111,7 +111,7 @@ Each is looked up and counted once there, however many names give it. Texts are 
 - `everything`: every prefix, which suits a short history.
 - `end`: nothing, which suits a long one, but misses a difference that goes away again.
 
-The names come from the history itself, so one that either side loses is still compared. Any other text, such as part of a later word, is only compared by a `type` line. It also takes one to compare a written name or a later word before the end, such as while an entry that's later deleted is still there.
+The names come from the history itself, so one that either side loses is still compared. Any other text, such as part of a later word, is only compared by a `type` line. It also takes one to compare a written name or a later word before the end, such as while an entry that's later deleted is still there. A text that ends in a space is never compared, since a `type` line loses that space too.
 
 Each lookup costs the Python module a full scan, and that sets the pace. A history of 1,000 entries and 5,000 more events took 70 seconds by default. One of 3,000 entries and 10,000 more events took 36 seconds with `--compare end`. The time also grows with the square of a name's length, and each change to an entry takes time for every alias that it has.
 
@@ -131,44 +131,44 @@ The proofs hold whatever Python answers, and "normalized" means what its functio
 - An event is refused exactly when its id is unknown, or for `add`, in use, or when the name that it gives is too long. It then changes nothing, and Python's side isn't given it. Any other is accepted, unless Python fails to normalize its name.
 - The tree never holds a normalized name or alias of more than 500 code points.
 
-**The comparison** (src/comparison.stet, src/roster.stet). With `--shrink`, a lookup is only owed until one has differed:
+**The comparison** (src/comparison.stet, src/roster.stet). `--shrink` may skip the lookups that come after a difference:
 
 - Both sides are given each accepted event once, and are asked about the same text with the same N.
-- Every name and alias that an event gives is remembered, and all the prefixes that "What's compared" lists are looked up. Those are prefixes of the normalized name, apart from any that ends in a space.
+- Every name and alias that an event gives is remembered, and all the prefixes that "What's compared" lists are looked up.
 - The last comparison also looks up each name as it was written and each of its later words, and looks up no text twice.
 - Two answers count as different unless they have the same ids, names and scores in the same order.
 
-**The verdict** (`main`, `check_history`), unless `--shrink` stops at a difference:
+**The verdict** (`main`, `check_history`), once the options are accepted, and unless `--shrink` stops at a difference:
 
 - A report is printed for every lookup that differs, even if a mistake in the history or an exception in Python then stops the run. With `--brief`, that may be another text's report that names it, and has exactly its rows on both sides.
 - No event is made up or played twice. Each comes from the line that was just read.
-- Once the options are accepted, the exit code is 3 if a call to Python failed, and otherwise 2 if the history or `--module`'s file couldn't be read or a line was refused. Failing those, it's 1 if a lookup differed, and 0 if none did.
-- Apart from `--help`, it's only 0 or 1 if the input was read to its end, each line was parsed, each event was applied, each `type` line was compared (and printed, without `--shrink`), and the last comparison was then made.
+- The exit code is 3 if a call to Python failed, and otherwise 2 if the history or `--module`'s file couldn't be read or a line was refused. Failing those, it's 1 if a lookup differed, and 0 if none did.
+- It's only 0 or 1 if the input was read to its end, each line was parsed, each event was applied, each `type` line was compared (and printed, without `--shrink`), and the last comparison was then made.
 
-**Leaving out repeats** (`show`, `brief.group`). With `--brief`:
+**Leaving out repeats** (`show`, `brief.group`). When `--brief` prints the differences at a place:
 
-- Each text that differs at a place is put in that place's reports exactly once, as a heading or under one. Each of those reports is printed once.
+- Each text that differs is in their reports exactly once, as a heading or under one. That a place isn't then printed a second time is only tested.
 - A text only goes under a heading whose text it starts with.
 
-**Cutting down** (`show_cause`, `shrink.cut_down`). A *trial* plays some of your lines to a newly loaded module and a new tree, and then looks up the text that differed:
+**Cutting down** (`show_cause`, `shrink.cut_down`). `--shrink` tries shorter histories, and each try is a *trial*. The proofs cover which trials are asked for and what's done with their answers, but not that those answers are right. So it isn't proved that a cut-down history shows its difference when you run it, or that it needs every line.
 
-- A run only stops at a difference with `--shrink`, and at one that a lookup really found. It then exits with 1, and prints either a cut-down history or, if a trial of all the recorded lines didn't show it, the usual report.
+- A run only stops at a difference with `--shrink`, and at one that a lookup really found. It then exits with 1, and prints either a cut-down history or, if the first trial reported no difference, the usual report.
 - The kept lines are lines that were read, trimmed, and in their order.
-- A trial of just those lines, with the same module and `--top`, differed on the same text, and gave the answers that are reported.
-- A trial was run without each kept line, each two neighbors and each entry's events, and none showed the difference.
+- A trial was given just those lines, with the same module and `--top`. It reported a difference on the same text, and its answers are the ones shown.
+- Trials were also given those lines without each one, each two neighbors and each entry's events, and none reported a difference.
 
 ## What's only tested
-- That a trial does just what a new run of its lines would. test/shrinking.py checks what's printed by real new runs.
+- That a trial plays the lines that it's given, and answers as a new run of them would. test/shrinking.py checks what's printed by real new runs. With some modules a trial is known to answer wrongly, as REVIEWS.md shows, so run a cut-down history before you rely on it.
 - That `--shrink` stops at the *first* difference, and has recorded every event and `type` line before it.
 - That a run passes with `--shrink` exactly when it passes without. Both are proved to pass on the same terms, but the proofs are about one run.
 - That `--brief` leaves out every table that it should, and changes neither the summary nor the exit code. The exit code is proved to follow the same rule either way, but the proofs are about one run. test/brief.py compares long runs with and without it.
 - That `--module`'s code stays in the sandbox.
 - The Python module, and the glue that calls it. Generated histories compare the two sides on every prefix after every event, and check both against a plain model (src/model.tests), so a slip that's made in both is caught too. test/long_histories.py checks the built program against a model of its own, with thousands of entries.
-- That an exception or an answer of the wrong type comes back from Python as a failed call, and not as a panic. test/faulty_module.py plants such faults in the real module.
+- That an exception or an answer of the wrong type comes back from Python as a failed call, and not as a panic. test/faulty_module.py plants such faults in the real module. An exception whose own `__str__` fails does end in a panic.
 - Python's normalization, and that it leaves a prefix of a normalized name as it is, but for a space at its end. The comparison relies on that to reach each branch of the tree.
 - That the last comparison looks up no other text.
 - Reading the options, opening the right files, and which lines are accepted and what each is parsed as.
-- The text of a report, including that it has both sides' scores, of its `also` line, including the order, of a cut-down history, and of the closing summary.
+- The text that's printed: a report's line number and both sides' scores, the `also` line and its order, a cut-down history, and the closing summary.
 
 ## What's checked at run time
 `--top` has to be at least 1. A count, or a score in the tree, that outgrew 64 bits would end the run with a panic.
