@@ -63,3 +63,60 @@ Most of these are gaps that README.md or NOTES.md names. I saw each one.
 - **If a module ends Python's process outside a trial, the differences found at that place are lost.** The run panics. With `--compare end`, that can be all of them.
 - **A very large `--top` is slow.** 3,000 entries and 10,000 more events, nearly all picks, took 12 seconds with `--compare end`, and 14 with `--top 100`. With `--top 3000`, to compare whole rankings, they took two minutes, nearly all of it before the first lookup. README.md says that Python's scans set the pace.
 - **Two rows can be marked `!` and look the same,** as when a module stores "é" as one code point and the history wrote it as two.
+
+## 2027-01-07, at 109d73d
+A second review of the same code. Two more bugs, both with `--module`, and the first gives a false pass. I found none with the built-in module.
+
+### What I tried
+I left random histories, the sandbox and the bugs above to the first review.
+
+- A history that arrives slowly, output that's read slowly, slow calls in the module, one core, a link to the program, and interrupting or killing a run. No process was left running.
+- Modules that use threads, SQLite, signals, `atexit` or standard input, or that print under another locale.
+- `--shrink` with names of 500 characters of each UTF-8 width, the largest `--top`, modules with many imports or a large table, and a dozen planted faults, on up to 3,000 entries and 10,000 more events. I watched its time and memory.
+- 2,000 `age`s over 3,000 entries, bad options, and the 24 given cases, which all pass.
+
+### Bugs
+As above, each module is legacy/autocomplete.py with the edits given, saved as live.py, and the history is `add 1 Rent`, `pick 1` and three `age`s.
+
+**1. A faulty module can pass if the run has to wait for more than about 10 seconds,** either for its input or for its output to be read. There's no warning. Put this at the top:
+
+```python
+from decimal import *
+getcontext().rounding = ROUND_UP
+```
+
+Age by `entry.score = int((Decimal(entry.score) / 2).to_integral_value())`, and run:
+
+```sh
+(echo 'add 1 Rent'; sleep 15; printf 'pick 1\nage\nage\nage\n') | tmp/main --module live.py
+```
+
+- Right: 13 against 12, 11 differences and the exit code 1, as it gives without the `sleep`. The module rounds up, and uses no clock, chance or threads. Rule 6 says that the run doesn't pass.
+- Seen: `5 events, 31 lookups compared, no differences` and the exit code **0**. It did that at every pause that I tried from 11 to 45 seconds, and at none of 10 or less. `--shrink` passes too.
+
+Someone who types a history by hand would meet this, and so would someone who reads the output in a pager. A history in a file, with 2,000 `type` lines before the pick, gave 15 differences. Piped into `(sleep 15; tail -1)`, it gave none.
+
+The same pause makes a correct module fail:
+
+- With `ROUND_DOWN` and three picks, it reports 11 differences that aren't real, at 38 against 37.
+- A module that opens `sqlite3.connect(":memory:")` in `__init__`, and records each pick there, passes without the pause. With it, the exit code is 3, and the module is blamed: `SQLite objects created in a thread can only be used in that same thread`.
+
+**2. A patch to a library's class isn't always undone between trials, so `--shrink` prints a history that shows no difference.** There's no warning. It's like the first review's bug 1, though a real module is less likely to do it. Age by `entry.score = (entry.score + collections.Counter()[0]) // 2`, and put this at the top:
+
+```python
+import collections
+plain = collections.Counter.__missing__
+collections.Counter.__missing__ = lambda self, key: plain(self, key) + 1
+```
+
+- Right: all five lines, and 13 against 12, as a plain run reports. README.md says that the last module's "patches to a library are undone first", and rule 8 says that a cut-down history differs when it's run.
+- Seen: `add 1 Rent`, `age`, `type`, and a score of **3 against 0**. Saved and run with `--compare end`, that gives "no differences" and exits with 0.
+
+### For the owner to decide
+I saw each of these, and the first review lists none of them.
+
+- **`--shrink` can use gigabytes if a module registers an `atexit` function or starts a background thread.** With `atexit` and a table of about 30 MB, a cut that took 335 trials reached 9.5 GB. Without `atexit`, it stayed under 600 MB. README.md only says that other changes to the interpreter aren't undone.
+- **A fault that counts events may hardly be cut down.** With a module that loses every 50th pick, 200 entries, 2,000 more events and `--compare end`, `--shrink` took a minute and printed 1,108 lines, though 56 show the difference. Other histories of that size gave about 80. With 3,000 entries and 10,000 more events, I stopped it after eight minutes, and it hadn't printed the difference. README.md does say that there may be a shorter history.
+- **A name that only an `unalias` line gives is never compared.** A module whose `unalias` adds the alias if it isn't there passes on `add 1 Rent`, `unalias 1 Lease`, even with `--compare everything`. NOTES.md says that such a line does nothing.
+- **A no-break space after an id silently makes the name's first word part of the id.** With one after the `1`, `add 1 Annual Report` adds "Report", and "ann" finds nothing.
+- **When the module raises an exception, the message gives neither the text that was looked up nor the module's line.** `end: the old module failed: "IndexError: string index out of range"` could be about any of the last comparison's lookups.
