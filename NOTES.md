@@ -1,7 +1,7 @@
 # Notes
 
 ## Open questions
-- The `--brief` ticket gives a text no report if it starts with a shorter one that was reported. That clashes with rule 6 when their tables aren't the same. With `--top 1`, "" may show a wrong score for Bus and "r" one for Rent, and Rent's would never be printed. The ticket doesn't name rule 6, so the rule is kept, and such a text gets its own report. Should `--brief` be an exception to rule 6, and leave those tables out too? It would print much less for a long history.
+None.
 
 ## Rules that must always hold
 1. Suggestions come highest score first, and equal scores come in alphabetical order.
@@ -11,12 +11,15 @@
 5. Text is normalized exactly as the older module does it, or with `--module`, as that one does.
 6. If the two disagree on a prefix, on a name as I wrote it or on a later word of it, I'm shown it with both sides' scores, and the run doesn't pass. When the history ends, all of those are compared for every name and alias that it gave, even if it's gone or one side has lost it. With `--shrink`, the run stops at the first difference.
 7. A well-formed event is refused exactly when its id is wrong or its name is too long, and then it changes nothing. Any other does only what README.md says. A change to one entry leaves the others alone.
-8. A cut-down history, apart from its last `type` line and comments, is my own lines in their order. Saved and run with the same module, the same `--top` and `--compare end`, it differs on the same text, with the scores that its comments give.
+8. A cut-down history, apart from its last `type` line and comments, is my own lines in their order. Saved and run with the same module, the same `--top` and `--compare end`, it differs on the same text, with the scores that its comments give, whatever the module imports or changes as it runs.
 9. It would no longer do so without any one line, any two lines that are next to each other, or all the events of any one entry.
 10. A run passes with `--shrink` exactly when it passes without, and a difference that it finds is always shown with both sides' scores.
 11. A module that I name gets no more access to the machine than the built-in one has.
 12. With `--brief`, each text that differs at a place is named there exactly once, in a heading or after `also`.
 13. `--brief` changes neither the summary nor the exit code.
+14. A run's output and exit code don't depend on how long it waits, for its history or for its output to be read.
+
+The rules about two runs (8, 9, 10, 13 and 14) don't cover a module whose answers depend on the clock, on chance or on the order of a set.
 
 ## Other rules
 - A pick adds 100. Aging halves every score, rounding down, and happens when the history says so, not by the clock.
