@@ -1,0 +1,69 @@
+#!/usr/bin/env python3
+"""Makes the built program wait, for its history or for its output to be read.
+
+The waits are real, since Python doesn't see a test's clock. So the runs go side by side."""
+
+import os
+import subprocess
+import tempfile
+import time
+from concurrent.futures import ThreadPoolExecutor
+from pathlib import Path
+
+SOURCE = (Path(__file__).parent / "../legacy/autocomplete.py").read_text("utf-8")
+PAUSE_SECONDS = 15
+RENT = ["add 1 Rent", "pick 1", "age", "age", "age"]
+# This prints more than a pipe holds, before the pick.
+TALKATIVE = [RENT[0], *["type"] * 4_000, *RENT[1:]]
+
+
+def planted(*edits, start=""):
+    source = SOURCE
+    for right, wrong in edits:
+        assert source.count(right) == 1, right
+        source = source.replace(right, wrong)
+    return start + source
+
+
+def run(source, lines, options, pause=None):
+    """The pause comes after that many lines, or if it's "output", before any of that is read."""
+    with tempfile.NamedTemporaryFile("w", encoding="utf-8", dir=".") as module:
+        print(source, file=module, flush=True)
+        command = [os.environ["PROGRAM"], "--module", module.name, *options]
+        pipes = dict.fromkeys(["stdin", "stdout", "stderr"], subprocess.PIPE)
+        with subprocess.Popen(command, **pipes, encoding="utf-8") as process:
+            sent = len(lines) if pause in (None, "output") else pause
+            process.stdin.write("".join(f"{line}\n" for line in lines[:sent]))
+            process.stdin.flush()
+            if pause is not None:
+                time.sleep(PAUSE_SECONDS)
+            out, err = process.communicate("".join(f"{line}\n" for line in lines[sent:]))
+            return process.returncode, out, err
+
+
+def check(source, lines, options, pause, code, ending):
+    usual = run(source, lines, options)
+    assert usual[0] == code and usual[1].endswith(f"{ending}\n"), usual
+    paused = run(source, lines, options, pause)
+    assert paused == usual, (options, pause, paused[0], paused[1][-200:], paused[2][-200:])
+
+
+ROUNDS_UP_BY_CONTEXT = planted(
+    ("score //= 2", "score = int((Decimal(entry.score) / 2).to_integral_value())"),
+    start="from decimal import *\ngetcontext().rounding = ROUND_UP\n",
+)
+RECORDS_PICKS = planted(
+    ("self.entries = {}", "self.entries = {}; self.db = sqlite3.connect(':memory:')"),
+    ("+= PICK_POINTS", "+= PICK_POINTS; self.db.execute('select ?', (id,))"),
+    start="import sqlite3\n",
+)
+
+cases = [
+    (ROUNDS_UP_BY_CONTEXT, RENT, [], 1, 1, "5 events, 31 lookups compared, 11 differences"),
+    (ROUNDS_UP_BY_CONTEXT, TALKATIVE, [], "output", 1, "4,031 lookups compared, 11 differences"),
+    (RECORDS_PICKS, RENT, [], 1, 0, "5 events, 31 lookups compared, no differences"),
+]
+
+with ThreadPoolExecutor(len(cases)) as pool:
+    failures = [job.exception() for job in [pool.submit(check, *case) for case in cases]]
+assert not any(failures), "\n".join(repr(failure) for failure in failures if failure)
