@@ -58,11 +58,43 @@ RECORDS_PICKS = planted(
     start="import sqlite3\n",
 )
 
+# Each call of this module fails unless it finds all that the last one left, on the same thread of
+# the same process. It prints too, but only a little, since Stet passes on at most 1,000 lines of
+# that in a second.
+WATCHFUL = SOURCE + """
+import contextvars, os, threading
+def home(): return os.getpid(), threading.get_native_id()
+HOME, LOCAL, CONTEXT, calls = home(), threading.local(), contextvars.ContextVar("calls"), 0
+LOCAL.calls = 0
+CONTEXT.set(0)
+def watched(function):
+    def call(*args):
+        global calls
+        assert (home(), LOCAL.calls, CONTEXT.get()) == (HOME, calls, calls)
+        calls = LOCAL.calls = calls + 1
+        CONTEXT.set(calls)
+        if function.__name__ == "pick": print("call", calls)
+        return function(*args)
+    return call
+normalize = watched(normalize)
+for name in "__init__ add pick age suggest".split():
+    setattr(Autocomplete, name, watched(getattr(Autocomplete, name)))
+"""
+
 cases = [
     (ROUNDS_UP_BY_CONTEXT, RENT, [], 1, 1, "5 events, 31 lookups compared, 11 differences"),
     (ROUNDS_UP_BY_CONTEXT, TALKATIVE, [], "output", 1, "4,031 lookups compared, 11 differences"),
     (RECORDS_PICKS, RENT, [], 1, 0, "5 events, 31 lookups compared, no differences"),
 ]
+
+# Wherever a run waits, and however it then ends, it does just what it would have done.
+for lines, pause in [*((RENT, at) for at in range(len(RENT) + 1)), (TALKATIVE, "output")]:
+    rounding_up = WATCHFUL.replace("score //= 2", "score = (entry.score + 1) // 2")
+    cases += [
+        (WATCHFUL, lines, [], pause, 0, "no differences"),
+        (rounding_up, lines, ["--brief"], pause, 1, "11 differences"),
+        (rounding_up, lines, ["--shrink"], pause, 1, f"# first seen at line {len(lines)}"),
+    ]
 
 with ThreadPoolExecutor(len(cases)) as pool:
     failures = [job.exception() for job in [pool.submit(check, *case) for case in cases]]
