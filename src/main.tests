@@ -387,6 +387,45 @@ const rent = "add 1 Rent\npick 1\nage\nage\nage\n"
 const rent_table =
   "       old module  score  prefix tree  score\n!  1.  Rent [1]       13  Rent [1]        12"
 
+// What `--shrink` prints if the difference in Rent's score needs every line.
+fn uncut(history: Str) -> Text {
+  size = history.lines().size
+  comments = "line {size + 1}: \"\" differs\n{rent_table}\nfirst seen at line {size}"
+  "{history}type\n" + comments.lines().map(line => "# {line}\n").join("")
+}
+
+test "--shrink is right about a module that uses decimal, wraps its output or patches a library" {
+  (start, halved) = each(
+    (
+      "import math, numbers\nfrom decimal import Decimal",
+      "math.ceil(half) if isinstance(half := Decimal(entry.score) / 2, numbers.Number) else 0",
+    ),
+    (
+      "import io, sys\nsys.stdout = io.TextIOWrapper(sys.stdout.buffer, encoding='utf-8')",
+      "(entry.score + 1) // 2",
+    ),
+    (
+      "import collections\nplain = collections.Counter.__missing__\n"
+        + "collections.Counter.__missing__ = lambda self, key: plain(self, key) + 1",
+      "(entry.score + collections.Counter()[0]) // 2",
+    ),
+  )
+  source = "{start}\n" + faults.patched([("score //= 2", "score = {halved}")])
+  expect run_module(source, rent, ["--shrink"]) == 1 and Log.lines == []
+  expect Stdout.out == uncut(rent)
+}
+
+test "--shrink keeps the line that changes how a library rounds" {
+  source = faults.patched([
+    ("import heapq", "import heapq\nfrom decimal import *"),
+    ("hidden = True", "hidden = True; getcontext().rounding = ROUND_UP"),
+    ("score //= 2", "score = int((Decimal(entry.score) / 2).to_integral_value())"),
+  ])
+  history = "add 1 Rent\nadd 2 Bus\nhide 2\npick 1\nage\nage\nage\n"
+  expect run_module(source, history, ["--shrink"]) == 1 and Log.lines == []
+  expect Stdout.out == uncut(history)
+}
+
 test "--brief names the longer prefixes under one table, and each place starts afresh" {
   expect run_module(faults.rounds_up(), rent, ["--brief"]) == 1
   expect Stdout.out == """
