@@ -91,3 +91,28 @@ plant(ROUNDS_UP, ("entry.score = (", "entry.score or __import__('os')._exit(1); 
 assert check(["add 1 A", "pick 1", "show 1", "age", "age", "age"], "changed").startswith(
     "add 1 A\npick 1\nage\nage\nage\ntype\n"
 )
+
+# Whatever a module changes in its process, the next trial doesn't see it. Each pair is a change
+# that `hide` makes, and how `age` can tell, which then rounds up. So every line is needed.
+CHANGES = [
+    ("collections.Counter.is_odd = True", "hasattr(collections.Counter, 'is_odd')"),
+    ("os.sys.path.append('odd')", "'odd' in os.sys.path"),
+    ("decimal.getcontext().prec = 7", "decimal.getcontext().prec == 7"),
+    ("csv.field_size_limit(7)", "csv.field_size_limit() == 7"),
+    ("collections.abc.Sized.register(type)", "issubclass(type, collections.abc.Sized)"),
+    ("threading.current_thread().name = 'odd'", "threading.current_thread().name == 'odd'"),
+    ("threading.Timer(777, int).start()", "threading.Timer in map(type, threading.enumerate())"),
+    ("os.sys.setrecursionlimit(777)", "os.sys.getrecursionlimit() == 777"),
+    ("gc.disable()", "not gc.isenabled()"),
+    ("os.sys.stdout.close()", "os.sys.stdout.closed"),
+    ("os.umask(0o777)", "os.umask(0) == 0o777 and not os.umask(0o777)"),
+    ("os.dup2(2, 77)", "os.path.exists(77)"),
+]
+needed = ["add 1 Rent", "add 2 Bus", "hide 2", "pick 1", "age", "age", "age"]
+for change, is_changed in CHANGES:
+    plant(
+        ("import heapq", "import collections.abc, csv, decimal, gc, heapq, os, threading"),
+        ("hidden = True", f"hidden = True; {change}"),
+        ("score //= 2", f"score = (entry.score + ({is_changed})) // 2"),
+    )
+    assert check(needed, "changed").startswith("\n".join([*needed, "type\n"])), change
