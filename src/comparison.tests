@@ -1,3 +1,4 @@
+import ./faults
 import ./history { Change, Problem }
 import ./model { Model }
 
@@ -6,8 +7,8 @@ expect prefixes(["ab", "a c", "", "ab"]) == ["", "a", "a c", "ab"]
 expect prefixes(["会議"]) == ["", "会", "会議"]
 
 // Both sides have "Ab" and "Cd". To make them disagree, a test then tells only Python something.
-fn two_entries(scope: Scope) -> Comparison {
-  var comparison = Comparison.new(2, scope)
+fn two_entries(scope: Scope, source: Text? = none) -> Comparison {
+  var comparison = Comparison.new(2, scope, source)
   expect comparison.apply(:change("1", :add("Ab"))).is_empty()
   expect comparison.apply(:change("2", :add("Cd"))).is_empty()
   comparison
@@ -47,21 +48,19 @@ test "what's left under a former name is found" {
 }
 
 // The tree is the first to normalize an event's name, and is told that it's "ab" again.
-fn lose_next_name() { Scanner.normalize.answer_next("ab") }
+fn loses_xy() -> Text { faults.misnormalizes_once("Xy", "ab") }
 
 test "a name that the tree loses is still compared" {
   scope = each(Scope.all)
   (id, change) = each(("1", Change.alias("Xy")), ("1", :rename("Xy")), ("3", :add("Xy")))
-  var comparison = two_entries(scope)
-  lose_next_name()
+  var comparison = two_entries(scope, loses_xy())
   expect typed(comparison.apply(:change(id, change))).has("xy") == (scope != :end)
   expect typed(comparison.compare_all()).last_items(2) == ["x", "xy"]
 }
 
 test "an alias that's lost while its entry is hidden is found as soon as that's shown" {
-  var comparison = two_entries(:changed)
+  var comparison = two_entries(:changed, loses_xy())
   expect comparison.apply(:change("1", :hide)).is_empty()
-  lose_next_name()
   expect comparison.apply(:change("1", :alias("Xy"))).is_empty()
   expect typed(comparison.apply(:change("1", :show))) == ["x", "xy"]
 }

@@ -49,6 +49,14 @@ pub fn remembers_answers() -> Text {
   ])
 }
 
+// The first time that it's given the text, it normalizes it to the key.
+pub fn misnormalizes_once(text: Str, key: Str) -> Text {
+  patched([
+    ("PICK_POINTS = 100", "PICK_POINTS = 100\nWRONG = \{'{text}': '{key}'}"),
+    ("folded = ", "if text in WRONG: return WRONG.pop(text)\n    folded = "),
+  ])
+}
+
 // It suggests nothing after about one history in three, by a checksum of all the events. So whether
 // one cut shows the difference says nothing about whether another does.
 pub fn is_erratic() -> Text {

@@ -40,8 +40,8 @@ test "typed lines show the suggestions as they change" {
 }
 
 test "a difference is shown where it arises and at the end, and the run fails" {
-  Scanner.normalize.answer_next("b")  // The tree now files "A" under the wrong key.
-  expect run("add 1 A\n") == 1
+  source = faults.misnormalizes_once("A", "b")  // The tree now files "A" under the wrong key.
+  expect run_module(source, "add 1 A\n") == 1
   expect Stdout.out == """
     line 1: "a" differs
            old module  score  prefix tree  score
@@ -64,8 +64,7 @@ test "a difference is shown where it arises and at the end, and the run fails" {
 }
 
 test "the end is compared whatever the scope" {
-  Scanner.normalize.answer_next("b")
-  expect run("add 1 A\n", ["--compare", "end"]) == 1
+  expect run_module(faults.misnormalizes_once("A", "b"), "add 1 A\n", ["--compare", "end"]) == 1
   expect Stdout.out.starts_with("end: \"A\" differs\n")
   expect Stdout.out.contains("end: \"a\" differs\n")
   expect Stdout.out.contains("end: \"b\" differs\n")
@@ -95,8 +94,10 @@ test "the end compares names that are gone, but not one that only unalias gave" 
 }
 
 test "a difference in typed text alone fails the run" {
-  Scanner.suggest.answer_next([])
-  expect run("add 1 A\ntype a\n", ["--compare", "end"]) == 1
+  // Only the module's first answer is empty.
+  source =
+    faults.patched([("matches = []", "matches = []; limit *= 'seen' in vars(self); self.seen = 1")])
+  expect run_module(source, "add 1 A\ntype a\n", ["--compare", "end"]) == 1
   expect Stdout.out == """
     line 2: "a" differs
            old module  score  prefix tree  score
@@ -167,17 +168,16 @@ test "a wrong option is refused" {
 }
 
 test "an exception in Python isn't taken for agreement" {
-  Scanner.normalize.answer_next(glue.LibraryError { message: "KeyError" })
-  expect run("add 1 A\n") == 3 and Stdout.out == ""
-  expect Log.lines == ["suggest-check: line 1: the old module failed: KeyError"]
+  source = faults.patched([("folded = ", "raise KeyError(text)\n    folded = ")])
+  expect run_module(source, "add 1 A\n") == 3 and Stdout.out == ""
+  expect Log.lines == [`suggest-check: line 1: the old module failed: "KeyError: 'A'"`]
 }
 
 test "a difference that's found just before an exception in Python is still shown" {
   (scope, place) = each(("changed", "line 1"), ("end", "end"))
-  Scanner.suggest.answer_next([])
-  Scanner.suggest.answer_next(glue.LibraryError { message: "KeyError" })
-  expect run("add 1 A\n", ["--compare", scope]) == 3
-  expect Log.lines == ["suggest-check: {place}: the old module failed: KeyError"]
+  source = faults.patched([("matches = []", "return \{'': []}[prefix]")])
+  expect run_module(source, "add 1 A\n", ["--compare", scope]) == 3
+  expect Log.lines == ["suggest-check: {place}: the old module failed: \"KeyError: 'a'\""]
   expect Stdout.out == """
     {place}: "" differs
            old module  score  prefix tree  score
