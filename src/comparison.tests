@@ -17,34 +17,40 @@ fn two_entries(scope: Scope, source: Text? = none) -> Comparison {
 fn typed(differing: [Answers]) -> List<Text> { differing.map(answers => answers.typed) }
 
 test "a different score is a difference, even in the same order" {
-  var comparison = two_entries(:changed)
-  comparison.scanner.apply(:change("1", :pick))
-  differing = comparison.compare_all()
-  expect typed(differing) == ["", "a", "ab"] and comparison.differences == 3
-  expect differing[1].from_scan == [Row { id: "1", name: "Ab", score: 100 }]
-  expect differing[1].from_tree == [Row { id: "1", name: "Ab", score: 0 }]
+  scanner.with_process(() => {
+    var comparison = two_entries(:changed)
+    comparison.scanner.apply(:change("1", :pick))
+    differing = comparison.compare_all()
+    expect typed(differing) == ["", "a", "ab"] and comparison.differences == 3
+    expect differing[1].from_scan == [Row { id: "1", name: "Ab", score: 100 }]
+    expect differing[1].from_tree == [Row { id: "1", name: "Ab", score: 0 }]
+  })
 }
 
 test "the scope says how soon a difference in another entry is seen" {
   scope = each(Scope.all)
-  var comparison = two_entries(scope)
-  comparison.scanner.apply(:change("1", :pick))
-  expected: List<Text> = match scope {
-    :changed => [""]
-    :everything => ["", "a", "ab"]
-    :end => []
-  }
+  scanner.with_process(() => {
+    var comparison = two_entries(scope)
+    comparison.scanner.apply(:change("1", :pick))
+    expected: List<Text> = match scope {
+      :changed => [""]
+      :everything => ["", "a", "ab"]
+      :end => []
+    }
 
-  expect typed(comparison.apply(:change("2", :pick))) == expected
-  expect typed(comparison.apply(:age)).size == if scope == :end { 0 } else { 3 }
-  expect typed(comparison.compare_all()) == ["", "a", "ab"]
+    expect typed(comparison.apply(:change("2", :pick))) == expected
+    expect typed(comparison.apply(:age)).size == if scope == :end { 0 } else { 3 }
+    expect typed(comparison.compare_all()) == ["", "a", "ab"]
+  })
 }
 
 test "what's left under a former name is found" {
-  var comparison = two_entries(:changed)
-  comparison.scanner.apply(:change("1", :alias("Ab")))
-  expect typed(comparison.apply(:change("1", :rename("Xy")))) == ["a", "ab"]
-  expect typed(comparison.compare_all()) == ["a", "ab"]
+  scanner.with_process(() => {
+    var comparison = two_entries(:changed)
+    comparison.scanner.apply(:change("1", :alias("Ab")))
+    expect typed(comparison.apply(:change("1", :rename("Xy")))) == ["a", "ab"]
+    expect typed(comparison.compare_all()) == ["a", "ab"]
+  })
 }
 
 // The tree is the first to normalize an event's name, and is told that it's "ab" again.
@@ -53,22 +59,28 @@ fn loses_xy() -> Text { faults.misnormalizes_once("Xy", "ab") }
 test "a name that the tree loses is still compared" {
   scope = each(Scope.all)
   (id, change) = each(("1", Change.alias("Xy")), ("1", :rename("Xy")), ("3", :add("Xy")))
-  var comparison = two_entries(scope, loses_xy())
-  expect typed(comparison.apply(:change(id, change))).has("xy") == (scope != :end)
-  expect typed(comparison.compare_all()).last_items(2) == ["x", "xy"]
+  scanner.with_process(() => {
+    var comparison = two_entries(scope, loses_xy())
+    expect typed(comparison.apply(:change(id, change))).has("xy") == (scope != :end)
+    expect typed(comparison.compare_all()).last_items(2) == ["x", "xy"]
+  })
 }
 
 test "an alias that's lost while its entry is hidden is found as soon as that's shown" {
-  var comparison = two_entries(:changed, loses_xy())
-  expect comparison.apply(:change("1", :hide)).is_empty()
-  expect comparison.apply(:change("1", :alias("Xy"))).is_empty()
-  expect typed(comparison.apply(:change("1", :show))) == ["x", "xy"]
+  scanner.with_process(() => {
+    var comparison = two_entries(:changed, loses_xy())
+    expect comparison.apply(:change("1", :hide)).is_empty()
+    expect comparison.apply(:change("1", :alias("Xy"))).is_empty()
+    expect typed(comparison.apply(:change("1", :show))) == ["x", "xy"]
+  })
 }
 
 test "an event that's refused reaches neither side" {
-  var comparison = two_entries(:everything)
-  expect comparison.apply(:change("1", :add("Other"))) fails Problem.id_in_use
-  expect comparison.compare_all().is_empty() and comparison.events == 2
+  scanner.with_process(() => {
+    var comparison = two_entries(:everything)
+    expect comparison.apply(:change("1", :add("Other"))) fails Problem.id_in_use
+    expect comparison.compare_all().is_empty() and comparison.events == 2
+  })
 }
 
 test "a name is accepted up to 500 normalized code points, and one more reaches neither side" {
@@ -77,15 +89,17 @@ test "a name is accepted up to 500 normalized code points, and one more reaches 
   extra = each("", "x")
   name = piece.repeat(500 / size) + extra
   (id, change) = each(("3", Change.add(name)), ("1", :rename(name)), ("1", :alias(name)))
-  var comparison = two_entries(:end)
-  if extra.is_empty() {
-    expect comparison.apply(:change(id, change)) == []
-  } else {
-    expect comparison.apply(:change(id, change)) fails Problem.name_too_long
-  }
+  scanner.with_process(() => {
+    var comparison = two_entries(:end)
+    if extra.is_empty() {
+      expect comparison.apply(:change(id, change)) == []
+    } else {
+      expect comparison.apply(:change(id, change)) fails Problem.name_too_long
+    }
 
-  answers = comparison.look_up(name)
-  expect not answers.differ() and answers.from_scan.size == Int(extra.is_empty())
+    answers = comparison.look_up(name)
+    expect not answers.differ() and answers.from_scan.size == Int(extra.is_empty())
+  })
 }
 
 // These names share prefixes, and some are the same once they're normalized, or are empty then.
@@ -142,51 +156,62 @@ test "after every event, the two sides agree on every prefix, and with a plain m
   steps: [Step; 32],
 ) {
   set_time_limit(120s)
-  var comparison = Comparison.new(limit, :everything), plain = Model.new()
-  for at, name in first_names {
-    play(edit comparison, edit plain, :change("{at + 1}", :add(names[name])))
-  }
+  scanner.with_process(() => {
+    var comparison = Comparison.new(limit, :everything), plain = Model.new()
+    for at, name in first_names {
+      play(edit comparison, edit plain, :change("{at + 1}", :add(names[name])))
+    }
 
-  for step in steps {
-    for event in step.events() { play(edit comparison, edit plain, event) }
-  }
+    for step in steps {
+      for event in step.events() { play(edit comparison, edit plain, event) }
+    }
+  })
 }
 
 test "the end has each prefix, written name and later word once, and nothing else" (
   scope: Scope,
   steps: [Step; 16],
 ) {
-  var comparison = Comparison.new(2, scope), plain = Model.new()
-  for step in [Step.add(1, 0), :add(2, 0)] + steps[..] {
-    for event in step.events() { play(edit comparison, edit plain, event) }
-  }
+  scanner.with_process(() => {
+    var comparison = Comparison.new(2, scope), plain = Model.new()
+    for step in [Step.add(1, 0), :add(2, 0)] + steps[..] {
+      for event in step.events() { play(edit comparison, edit plain, event) }
+    }
 
-  earlier = comparison.lookups
-  expect comparison.finish() == []
-  asked = Scanner.suggest.calls[earlier..].map(call => call.args.typed)
-  expect asked == plain.final_texts() and comparison.lookups == earlier + asked.size
+    earlier = comparison.lookups
+    expect comparison.finish() == []
+    asked = faults.looked_up()[earlier..]
+    expect asked == plain.final_texts() and comparison.lookups == earlier + asked.size
+  })
 }
 
 // Generated histories seldom age one score often enough to round it.
 test "both sides round a score down to nothing, hidden or not" {
-  var comparison = Comparison.new(2, :everything), plain = Model.new()
-  for (id, name) in [("1", "b"), ("2", "a")] {
-    play(edit comparison, edit plain, :change(id, :add(name)))
-  }
-
-  play(edit comparison, edit plain, :change("1", :pick))
-  while_aging = each(Change.hide, :show)
-  for score in [50, 25, 12, 6, 3, 1, 0, 0] {
-    for event in [Event.change("1", while_aging), :age, :change("1", :show)] {
-      play(edit comparison, edit plain, event)
+  scanner.with_process(() => {
+    var comparison = Comparison.new(2, :everything), plain = Model.new()
+    for (id, name) in [("1", "b"), ("2", "a")] {
+      play(edit comparison, edit plain, :change(id, :add(name)))
     }
 
-    expect comparison.look_up("b").from_scan == [Row { id: "1", name: "b", score }]
-  }
+    play(edit comparison, edit plain, :change("1", :pick))
+    while_aging = each(Change.hide, :show)
+    for score in [50, 25, 12, 6, 3, 1, 0, 0] {
+      for event in [Event.change("1", while_aging), :age, :change("1", :show)] {
+        play(edit comparison, edit plain, event)
+      }
+
+      expect comparison.look_up("b").from_scan == [Row { id: "1", name: "b", score }]
+    }
+  })
 }
 
 test "entries with the same name come in code point order of their ids, on both sides" {
-  var comparison = Comparison.new(5, :everything)
-  for id in ["é", "a", "9", "B", "10"] { expect comparison.apply(:change(id, :add("Plan"))) == [] }
-  expect comparison.look_up("p").from_scan.map(row => row.id) == ["10", "9", "B", "a", "é"]
+  scanner.with_process(() => {
+    var comparison = Comparison.new(5, :everything)
+    for id in ["é", "a", "9", "B", "10"] {
+      expect comparison.apply(:change(id, :add("Plan"))) == []
+    }
+
+    expect comparison.look_up("p").from_scan.map(row => row.id) == ["10", "9", "B", "a", "é"]
+  })
 }

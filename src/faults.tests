@@ -1,5 +1,6 @@
 // The source of the older module, with faults planted in it, and histories to try it on.
 import ./history
+import ./scanner { Legacy }
 import ./trial { Step }
 
 const original: [u8] = embed "../legacy/autocomplete.py"
@@ -71,6 +72,13 @@ pub fn is_erratic() -> Text {
                 return [] if name == "suggest" and self.checksum % 3 == 0 else method(*args)
             return call if callable(method) else method
     """
+}
+
+// Each text that a module has been asked to suggest for, in this test.
+pub fn looked_up() -> List<Text> {
+  Legacy.serve_trade.calls.filter_map(call => {
+    if call.args.answer is :suggest(typed, _) { typed } else { none }
+  })
 }
 
 // The lines are written as in a history, with "; " between them.

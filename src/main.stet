@@ -344,7 +344,8 @@ fn check_history(options: Options, source: Text?) -> Ending {
 fn main() -> u8 {
   // The history is checked once, with the options and the module that were given.
   claim check_history.calls.size <= 1
-  claim never uses Legacy except [check_history, show_cause]
+  claim never uses Legacy except [scanner.with_process]
+  claim never uses scanner.ask except [check_history, show_cause]
   claim before check_history(given, loaded) {
     (any cli.read<Options>(_, _, _, _, _) returned read { identical(read, given) })
       and any read_module(_) returned text { text == loaded }
@@ -366,7 +367,7 @@ fn main() -> u8 {
 
   options = cli.read<Options>("suggest-check") catch e { return cli.report(e) }
   source = read_module(options.module) catch e { return io.report(2, "suggest-check: {e}") }
-  match check_history(options, source) {
+  match scanner.with_process(() => check_history(options, source)) {
     :exit(code) => code
     :stopped(stop) => {
       show_cause(stop, source, options.top)

@@ -1,7 +1,6 @@
 // These run the real main, with the real Python module, on a simulated machine.
 import system { FakeDisk, FakeEnv, FakeLog, FakeStdout }
 import ./faults
-import ./scanner { Scanner }
 
 with Env = FakeEnv.new(),
   Fs, Disk = FakeDisk.new(),
@@ -331,7 +330,7 @@ test "--shrink makes no lookup after the first that differs" {
   source = faults.patched([("matches = []", "assert typed == ''; return []")])
   expect run_module(source, "add 1 A\n", ["--shrink", "--compare", each(Scope.all).name]) == 1
   expect Stdout.out.starts_with("add 1 A\ntype\n# line 2: ") and Log.lines == []
-  expect Scanner.suggest.calls.all(call => call.args.typed == "")
+  expect faults.looked_up().all(typed => typed == "")
 }
 
 test "the type line that differs isn't played twice in a trial" {

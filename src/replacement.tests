@@ -1,17 +1,23 @@
+import ./scanner { with_process }
+
 // Applies events that are written as in a history, with "; " between them.
 fn after(events: Str) -> Catalog {
-  scanner = Scanner.new(none)
-  var catalog = Catalog.new(2)
-  for line in events.split(';') {
-    :event(event) = history.parse_line(line) else panic("these tests only have events")
-    apply(edit catalog, event, scanner)
-  }
+  with_process(() => {
+    scanner = Scanner.new(none)
+    var catalog = Catalog.new(2)
+    for line in events.split(';') {
+      :event(event) = history.parse_line(line) else panic("these tests only have events")
+      apply(edit catalog, event, scanner)
+    }
 
-  catalog
+    catalog
+  })
 }
 
 fn shown(events: Str, typed: Str) -> Text {
-  suggest(after(events), typed, Scanner.new(none)).map(row => "{row.name}={row.score}").join(" ")
+  catalog = after(events)
+  rows = with_process(() => suggest(catalog, typed, Scanner.new(none)))
+  rows.map(row => "{row.name}={row.score}").join(" ")
 }
 
 // Ties ignore case and accents.

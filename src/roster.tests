@@ -1,16 +1,19 @@
 import ./history { Change }
+import ./scanner { with_process }
 
 // The keys of entry 1 after the changes. Entry 2 has to be left alone.
 fn keys_after(changes: [Change]) -> Text {
-  scanner = Scanner.new(none)
-  var roster = Roster.new()
-  roster.apply(:change("1", :add("Apple")), scanner)
-  roster.apply(:change("2", :add("Other")), scanner)
-  for change in changes { roster.apply(:change("1", change), scanner) }
+  with_process(() => {
+    scanner = Scanner.new(none)
+    var roster = Roster.new()
+    roster.apply(:change("1", :add("Apple")), scanner)
+    roster.apply(:change("2", :add("Other")), scanner)
+    for change in changes { roster.apply(:change("1", change), scanner) }
 
-  roster.apply(:age, scanner)
-  expect roster.keys_of("2") == ["other"]
-  roster.keys_of("1").sorted().join(" ")
+    roster.apply(:age, scanner)
+    expect roster.keys_of("2") == ["other"]
+    roster.keys_of("1").sorted().join(" ")
+  })
 }
 
 test keys_after {

@@ -1,33 +1,23 @@
-"""Passes the calls of scanner.stet on to the older module, and decides nothing itself."""
+"""Passes the requests of scanner.stet on to the older module, and decides nothing itself."""
 
-import functools
+import _thread
+import atexit
 import importlib.util
-import os
 import sys
-import threading
 
-from stet import Change, Event, Row
+from stet import Change, Event, Reply, Request, Row
 
 BUILT_IN = importlib.util.find_spec("autocomplete")
-LOADING = threading.Lock()
+EXIT_SECONDS = 10
 
 
-def reported(function):
-    """Stet can only catch an Exception, so this turns anything else, like SystemExit, into one."""
-
-    @functools.wraps(function)
-    def call(*args):
-        try:
-            return function(*args)
-        except Exception:
-            raise
-        except BaseException as error:
-            raise RuntimeError(repr(error)) from error
-
-    return call
+def described(error):
+    if not isinstance(error, Exception):  # Such as SystemExit.
+        error = RuntimeError(repr(error))
+    return f"{type(error).__name__}: {error}".encode("utf-8", "replace").decode("utf-8")
 
 
-# A result that doesn't fit its Stet type would be a panic there, so these two raise first.
+# A reply that doesn't fit its Stet type would end the process, so these two raise first.
 def checked_text(value):
     if not isinstance(value, str):
         raise TypeError(f"{value!r} isn't text")
@@ -41,7 +31,6 @@ def checked_row(entry):
     return Row(checked_text(entry.id), checked_text(entry.name), entry.score)
 
 
-@functools.lru_cache(maxsize=1)
 def compiled(source):
     if source is None:
         return BUILT_IN.loader.get_code(BUILT_IN.name)
@@ -49,47 +38,29 @@ def compiled(source):
     return compile(source.encode("utf-8"), "<--module>", "exec")
 
 
-@functools.cache
-def first_state():
-    """Each mapping that a module can change outside itself, with a copy from before any load."""
-    libraries = [vars(sys.modules[name]) for name in sys.stdlib_module_names & sys.modules.keys()]
-    return [(mapping, dict(mapping)) for mapping in [sys.modules, os.environ, *libraries]]
-
-
-def restore(mapping, saved):
-    for key in mapping.keys() - saved.keys():
-        del mapping[key]
-    mapping.update(saved)
-
-
 def load(source):
-    """Imports the source in the built-in module's place.
-
-    Trials share this process, but each has to be like a new run. So what earlier modules imported,
-    or patched in a library, is undone first."""
-    with LOADING:
-        for mapping, saved in first_state():
-            restore(mapping, saved)
-        module = sys.modules[BUILT_IN.name] = importlib.util.module_from_spec(BUILT_IN)
-        exec(compiled(source), vars(module))
+    """Imports the source in the built-in module's place."""
+    module = sys.modules[BUILT_IN.name] = importlib.util.module_from_spec(BUILT_IN)
+    exec(compiled(source), vars(module))
     return module
 
 
 class Scanner:
-    def __init__(self, source):
-        self.module = load(source)
-        self.old = self.module.Autocomplete()
+    def answer(self, request):
+        match request:
+            case Request.normalize(text):
+                return Reply.key(checked_text(self.module.normalize(text)))
+            case Request.suggest(typed, limit):
+                return Reply.rows([checked_row(entry) for entry in self.old.suggest(typed, limit)])
+            case Request.apply(event):
+                self.apply(event)
+            case Request.load(source):
+                self.module = load(source)
+                self.old = self.module.Autocomplete()
+            case _:
+                raise NotImplementedError(request)
+        return Reply.done
 
-    @staticmethod
-    @reported
-    def new(source):
-        return Scanner(source)
-
-    @reported
-    def normalize(self, text):
-        return checked_text(self.module.normalize(text))
-
-    @reported
     def apply(self, event):
         match event:
             case Event.age:
@@ -113,6 +84,25 @@ class Scanner:
             case _:
                 raise NotImplementedError(event)
 
-    @reported
-    def suggest(self, typed, limit):
-        return [checked_row(entry) for entry in self.old.suggest(typed, limit)]
+
+def run_exit_functions():
+    """This avoids `threading`, which the module may have patched or broken."""
+    running = _thread.allocate_lock()
+    running.acquire()
+    _thread.start_new_thread(lambda: (atexit._run_exitfuncs(), running.release()), ())
+    running.acquire(timeout=EXIT_SECONDS)
+
+
+def serve(request, trade):
+    scanner = Scanner()
+    while request is not Request.exit:
+        try:
+            reply = scanner.answer(request)
+        except BaseException as error:
+            reply = Reply.failed(described(error))
+        request = trade(reply)
+
+    # The process is killed when this returns, so Python won't do these itself.
+    run_exit_functions()
+    sys.stdout.flush()
+    sys.stderr.flush()

@@ -1,71 +1,83 @@
 // These call the real Python module.
 import unicode
 
-expect Scanner.new(none).normalize("  Café   REPORT ") == "cafe report"
-expect Scanner.new(none).normalize("Cafe\u{301}") == "cafe"
-expect Scanner.new(none).normalize("Q1/Q2—plan (draft)") == "q1 q2 plan draft"
-expect Scanner.new(none).normalize("O'Brien’s Straße") == "obriens strasse"
-expect Scanner.new(none).normalize("Oﬃce™ ２") == "officetm 2"
-expect Scanner.new(none).normalize("会議 Отчёт") == "会議 отчет"
-expect Scanner.new(none).normalize("?!") == ""
+fn normalized(text: Str) -> Text { with_process(() => Scanner.new(none).normalize(text)) }
+
+expect normalized("  Café   REPORT ") == "cafe report"
+expect normalized("Cafe\u{301}") == "cafe"
+expect normalized("Q1/Q2—plan (draft)") == "q1 q2 plan draft"
+expect normalized("O'Brien’s Straße") == "obriens strasse"
+expect normalized("Oﬃce™ ２") == "officetm 2"
+expect normalized("会議 Отчёт") == "会議 отчет"
+expect normalized("?!") == ""
 
 // These marks are vowels, and belong to their words.
-expect Scanner.new(none).normalize("किताब วัน") == "किताब วัน"
+expect normalized("किताब วัน") == "किताब วัน"
 
 test "no mark makes or starts a word without a letter or a digit" {
-  scanner = Scanner.new(none)
-  for point in 0..0x110000 {
-    mark = Char.of(u32(point)) else continue
-    if not unicode.category(mark).label.starts_with("M") { continue }
-    if mark == '\u{345}' { continue }  // Case folding turns this one into the letter iota.
+  with_process(() => {
+    scanner = Scanner.new(none)
+    for point in 0..0x110000 {
+      mark = Char.of(u32(point)) else continue
+      if not unicode.category(mark).label.starts_with("M") { continue }
+      if mark == '\u{345}' { continue }  // Case folding turns this one into the letter iota.
 
-    expect scanner.normalize("{mark} ⭐{mark}{mark} a -{mark}b") == "a b"
-  }
+      expect scanner.normalize("{mark} ⭐{mark}{mark} a -{mark}b") == "a b"
+    }
+  })
 }
 
 type ShortText = Text where it.size <= 64
 
 // The comparison types the prefixes of normalized names, and relies on this to reach every branch.
 test "a prefix of normalized text is normalized, apart from a space at its end" (text: ShortText) {
-  scanner = Scanner.new(none)
-  key = scanner.normalize(text)
-  var prefix = ""
-  for char in key.chars {
-    prefix.push_char(char)
-    expect scanner.normalize(prefix) == prefix.trim_suffix(" ")
-  }
+  with_process(() => {
+    scanner = Scanner.new(none)
+    key = scanner.normalize(text)
+    var prefix = ""
+    for char in key.chars {
+      prefix.push_char(char)
+      expect scanner.normalize(prefix) == prefix.trim_suffix(" ")
+    }
+  })
 }
 
 // Generated text only reaches a few of the characters that decompose or fold into others.
 test "normalizing again changes nothing, for any character" {
-  scanner = Scanner.new(none)
-  for first in 0..0x110000 by 0x1000 {
-    var text = ""
-    for point in first..first + 0x1000 {
-      if Char.of(u32(point)) is some(char) { text.push_char(char) }
-    }
+  with_process(() => {
+    scanner = Scanner.new(none)
+    for first in 0..0x110000 by 0x1000 {
+      var text = ""
+      for point in first..first + 0x1000 {
+        if Char.of(u32(point)) is some(char) { text.push_char(char) }
+      }
 
-    key = scanner.normalize(text)
-    expect scanner.normalize(key) == key
-  }
+      key = scanner.normalize(text)
+      expect scanner.normalize(key) == key
+    }
+  })
 }
 
 test "the older module ranks by score, and lists an entry once" {
-  var scanner = Scanner.new(none)
-  scanner.apply(:change("1", :add("Rent")))
-  scanner.apply(:change("2", :add("Review")))
-  scanner.apply(:change("3", :add("récap")))
-  scanner.apply(:change("2", :alias("Results")))
-  scanner.apply(:change("2", :pick))
-  scanner.apply(:age)
-  expect scanner.suggest("RE", 2)
-    == [Row { id: "2", name: "Review", score: 50 }, Row { id: "3", name: "récap", score: 0 }]
+  with_process(() => {
+    var scanner = Scanner.new(none)
+    scanner.apply(:change("1", :add("Rent")))
+    scanner.apply(:change("2", :add("Review")))
+    scanner.apply(:change("3", :add("récap")))
+    scanner.apply(:change("2", :alias("Results")))
+    scanner.apply(:change("2", :pick))
+    scanner.apply(:age)
+    expect scanner.suggest("RE", 2)
+      == [Row { id: "2", name: "Review", score: 50 }, Row { id: "3", name: "récap", score: 0 }]
 
-  scanner.apply(:change("2", :hide))
-  expect scanner.suggest("re", 2).map(row => row.name) == ["récap", "Rent"]
+    scanner.apply(:change("2", :hide))
+    expect scanner.suggest("re", 2).map(row => row.name) == ["récap", "Rent"]
+  })
 }
 
 test "an exception in Python comes back as a failure" {
-  var scanner = Scanner.new(none)
-  expect scanner.apply(:change("nobody", :pick)) fails glue.LibraryError { .. }
+  with_process(() => {
+    var scanner = Scanner.new(none)
+    expect scanner.apply(:change("nobody", :pick)) fails glue.LibraryError { .. }
+  })
 }

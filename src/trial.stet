@@ -38,7 +38,10 @@ pub fn run(setup: Setup, steps: [Step]) -> Answers? {
   if not can_be_typed(setup.typed) { return none }
 
   // If the module takes Python down with it, that's a panic here, which has to end just this trial.
-  answers = tasks.isolated(() => play(setup, steps)) catch _ { return none }
+  answers = tasks.isolated(() => scanner.with_process(() => play(setup, steps))) catch _ {
+    return none
+  }
+
   if answers.differ() { answers } else { none }
 }
 

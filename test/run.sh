@@ -56,3 +56,15 @@ for attempt in 'open("twice")' 'open("live.py")' 'open("made", "w")' 'os.fork()'
   expect_exit 3 "$PROGRAM" --module live.py twice
   expect_text err 'start: the old module failed: "PermissionError'
 done
+
+# What a module has buffered, or prints as it exits, goes to standard error too.
+cat - "$(dirname "$0")/../legacy/autocomplete.py" > live.py <<'END'
+import atexit, io, sys
+sys.stdout = io.TextIOWrapper(sys.stdout.buffer, encoding="utf-8")
+print("loading")
+atexit.register(print, "exiting")
+END
+expect_exit 0 "$PROGRAM" --module live.py --top 3 "$example"
+diff expected out
+expect_text err loading
+expect_text err exiting
