@@ -341,6 +341,9 @@ fn check_history(options: Options, source: Text?) -> Ending {
   :exit(if comparison.differences == 0 { 0 } else { 1 })
 }
 
+// Each module that's loaded, for the run or for a trial, is the first in its Python process.
+claim before Scanner.new(_) inside scanner.with_process { Scanner.new never called }
+
 fn main() -> u8 {
   // The history is checked once, with the options and the module that were given.
   claim check_history.calls.size <= 1
