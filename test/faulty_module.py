@@ -60,14 +60,28 @@ unstarted = run(("self.entries = {}", "raise ValueError('no index')"))
 assert (unstarted.returncode, unstarted.stdout) == (3, ""), unstarted
 assert 'start: the old module failed: "ValueError: no index"' in unstarted.stderr, unstarted
 
-# Whichever function raises, and whatever it raises, the run stops with a message and no verdict.
+# Ways for a module to fail, each with what the message should name.
+FAILURES = [
+    ("raise ValueError(0)", "ValueError"),
+    ("raise SystemExit(0)", "SystemExit"),
+    ("raise type('Odd', (Exception,), {'__str__': lambda _: 7})", "Odd"),
+    ("raise type('Odd', (Exception,), {'__str__': lambda _: __import__('sys').exit()})", "Odd"),
+    ("raise type('Odd', (BaseException,), {'__repr__': None})", "Odd"),
+    ("raise type('Odd', (Exception,), {'__str__': lambda _: __import__('os')._exit(0)})", "ended"),
+    ("__import__('os')._exit(0)", "its process ended"),
+    ("__import__('os').abort()", "its process ended"),
+    ("__import__('faulthandler')._sigsegv()", "its process ended"),
+]
+
+# Wherever it fails, and however, the run stops with a message and no verdict.
 functions = re.findall(r"^(( *)def .*:\n)", SOURCE, re.MULTILINE)
 assert functions
-for heading, indent in functions:
-    for exception in ["ValueError", "SystemExit"]:
-        stopped = run((heading, f"{heading}{indent}    raise {exception}(0)\n"))
-        assert (stopped.returncode, stopped.stdout) == (3, ""), (heading, exception, stopped)
-        assert re.search(f"the old module failed: .*{exception}", stopped.stderr), stopped
+places = [("import heapq\n", ""), *((heading, f"{indent}    ") for heading, indent in functions)]
+for line, indent in places:
+    for failure, shown in FAILURES:
+        stopped = run((line, f"{line}{indent}{failure}\n"))
+        assert (stopped.returncode, stopped.stdout) == (3, ""), (line, failure, stopped)
+        assert re.search(f"the old module failed: .*{shown}", stopped.stderr), stopped
 
 
 def check_late_fault(*edit, shown):
@@ -81,6 +95,9 @@ def check_field(field, value, shown):
     spoil = f"if typed == 'b': self.entries['2'].{field} = {value}"
     check_late_fault("matches = []", f"matches = []\n        {spoil}", shown=shown)
 
+
+for failure, shown in FAILURES:
+    check_late_fault("prefix = ", f"if typed == 'b': {failure}\n        prefix = ", shown=shown)
 
 check_field("score", "12.5", shown="12.5")
 
