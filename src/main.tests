@@ -1,5 +1,4 @@
 // These run the real main, with the real Python module, on a simulated machine.
-import sim
 import system { FakeDisk, FakeEnv, FakeLog, FakeStdout }
 import ./faults
 
@@ -426,27 +425,15 @@ test "--shrink keeps the line that changes how a library rounds" {
   expect Stdout.out == uncut(history)
 }
 
-test "a module that raises a faulty exception, or ends its process, fails after its reports" {
-  sim.allow_panics(1)
-  (failure, message) = each(
-    ("raise NoIndex()", "NoIndex, whose own message is faulty"),
-    ("__import__('os')._exit(0)", "its process ended"),
-  )
+test "an exception whose own message is faulty stops the run as any other does" {
   source = "class NoIndex(Exception):\n    def __str__(self): return self.text\n"
     + faults.rounds_up()
-      .replace("matches = []", "matches = []\n        if typed == 'rent': {failure}")
+      .replace("prefix = ", "if typed == 'rent': raise NoIndex()\n        prefix = ")
   expect run_module(source, rent, ["--compare", "end"]) == 3
-  expect Log.lines == ["suggest-check: end: the old module failed: \"{message}\""]
-  expect Stdout.out
-    == ["", "Rent", "r", "re", "ren"]
-      .map(text => "end: \"{text}\" differs\n{rent_table}\n")
-      .join("")
-}
-
-test "a module that ends its process as it loads fails at the start" {
-  sim.allow_panics(1)
-  expect run_module("import os\nos._exit(0)\n", rent) == 3 and Stdout.out == ""
-  expect Log.lines == [`suggest-check: start: the old module failed: "its process ended"`]
+  expect Log.lines
+    == [`suggest-check: end: the old module failed: "NoIndex, whose own message is faulty"`]
+  reports = ["", "Rent", "r", "re", "ren"].map(text => "end: \"{text}\" differs\n{rent_table}\n")
+  expect Stdout.out == reports.join("")
 }
 
 test "--brief names the longer prefixes under one table, and each place starts afresh" {

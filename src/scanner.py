@@ -12,9 +12,12 @@ EXIT_SECONDS = 10
 
 
 def described(error):
-    if not isinstance(error, Exception):  # Such as SystemExit.
-        error = RuntimeError(repr(error))
-    return f"{type(error).__name__}: {error}".encode("utf-8", "replace").decode("utf-8")
+    try:
+        shown = error if isinstance(error, Exception) else RuntimeError(repr(error))
+        text = f"{type(shown).__name__}: {shown}"
+    except BaseException:
+        text = f"{type(error).__name__}, whose own message is faulty"
+    return text.encode("utf-8", "replace").decode("utf-8")
 
 
 # A reply that doesn't fit its Stet type would end the process, so these two raise first.

@@ -73,8 +73,10 @@ fn next_request() -> Request? {
 // Runs until it's canceled. Once the process has ended, each request fails.
 fn answer_requests() {
   first = next_request() else return
-  ending = Legacy.serve(first, trade) catch _ { return }
-  message = if ending is :failed(error) { error.message } else { "its process ended" }
+
+  // If the module takes Python down with it, that's a panic here, which has to end just this call.
+  ending: Legacy.serve? = tasks.isolated(() => Legacy.serve(first, trade)) catch _ { none }
+  message = if ending is some(:failed(error)) { error.message } else { "its process ended" }
   loop {
     _ = trade(:failed(message)) catch _ { return }
   }

@@ -1,5 +1,4 @@
 // Plays some of a history's lines as a new run would, to see whether a text differs after them.
-import tasks
 import ./comparison { Answers, Comparison }
 import ./history { Line }
 import ./ranking { Limit }
@@ -37,11 +36,7 @@ pub fn run(setup: Setup, steps: [Step]) -> Answers? {
 
   if not can_be_typed(setup.typed) { return none }
 
-  // If the module takes Python down with it, that's a panic here, which has to end just this trial.
-  answers = tasks.isolated(() => scanner.with_process(() => play(setup, steps))) catch _ {
-    return none
-  }
-
+  answers = scanner.with_process(() => play(setup, steps)) catch _ { return none }
   if answers.differ() { answers } else { none }
 }
 

@@ -68,3 +68,9 @@ expect_exit 0 "$PROGRAM" --module live.py --top 3 "$example"
 diff expected out
 expect_text err loading
 expect_text err exiting
+
+# A module that ends its process fails. No Stet test can show that, since it would fail there too.
+echo 'import os; os._exit(0)' > live.py
+expect_exit 3 "$PROGRAM" --module live.py "$example"
+diff /dev/null out
+expect_text err 'start: the old module failed: "its process ended"'
