@@ -1,7 +1,7 @@
 # Notes
 
 ## Open questions
-None.
+- Does rule 14 cover what a module itself prints, which goes to standard error? It's taken not to. Stet passes on at most 1,000 lines of that in a second, and says when it drops the rest, so how many get through can depend on a wait.
 
 ## Rules that must always hold
 1. Suggestions come highest score first, and equal scores come in alphabetical order.
@@ -30,7 +30,8 @@ The rules about two runs (8, 9, 10, 13 and 14) don't cover a module whose answer
 - A hidden entry can still be picked, renamed and given aliases, and its score ages.
 - Two entries may have the same name. An id may be used again once it's deleted, and then starts afresh.
 - An unknown id, adding one that's in use, or a name that's too long stops the run at that line with no verdict. If both the id and the name are wrong, the message is about the id.
-- An exception in Python, or an answer of the wrong type, also stops the run with no verdict, after the differences found so far are shown. In a trial of `--shrink`, it only means that the trial doesn't show the difference.
+- An exception in Python, an answer of the wrong type, or a module that ends its process also stops the run with no verdict, after the differences found so far are shown. In a trial of `--shrink`, it only means that the trial doesn't show the difference. If an exception's own message is faulty, just its type is named.
+- When a run ends, or a trial reaches its last line, the module's `atexit` functions get ten seconds, and its threads aren't waited for. Nothing that they do changes the verdict.
 - Hiding a hidden entry, showing a visible one, repeating an alias and removing one that isn't there do nothing. Aliases are compared in their normalized form.
 - Typed text with no letters or digits matches every entry. A space at its end is ignored.
 - Without `--shrink`, a difference is reported, and counted, each time that its text is compared. The differences at one place come in code point order of their texts, so "Rent" is before "r".

@@ -28,7 +28,7 @@ line 6: "re" differs
    2.  Review [2]      0  Review [2]       0
 ```
 
-It exits with 0 if the two agree, 1 if they differ, 2 for a mistake in the history or the options, and 3 if the Python module raises an exception or returns something that can't be compared, such as a score of 12.5.
+It exits with 0 if the two agree, 1 if they differ, 2 for a mistake in the history or the options, and 3 if the Python module raises an exception, ends its own process or returns something that can't be compared, such as a score of 12.5.
 
 ## Leaving out repeats
 One wrong score can print the same table for each prefix of a name. With `--brief`, a text that starts with a shorter one that was reported, and has the same table, is only named under that report:
@@ -46,6 +46,8 @@ For a module that rounds up, it cut the 7,227 reports at the end of 3,000 entrie
 
 ## Your own copy of the module
 `--module FILE` checks the Python source in FILE in place of legacy/autocomplete.py. It's called in just the same way, and both sides normalize by it. It runs in the same sandbox, without your files or the network, and what it prints goes to standard error. The exit code is 2 if FILE can't be read or isn't UTF-8, and 3 if loading it fails.
+
+A run calls the module on one thread of one process, however long it waits for its history or for its output to be read. If the module ends that process, the differences found so far are still shown. Standard error then has Stet's report of the crash, which mentions a panic, and after it `the old module failed`.
 
 ## Cutting a difference down
 `--shrink` stops at the first difference, and prints a short history that shows it, with the exit code 1. If there's no difference, it only prints the summary. Here's a module that rounds up:
@@ -69,13 +71,12 @@ Those are your own lines, in their order, and then a `type` line for the text th
 
 A cut-down history keeps its control characters, since it has to be your own lines. Only the report in its comments has them replaced. So a history's escapes can reach the terminal, unless you send the output to a file.
 
-Cutting down 200 entries and 2,000 more events took half a second for that fault. The time grows with the square of the lines that have to stay: a fault that needed 150 took 12 seconds, and one that needed 700 took two minutes.
+Each shorter history is tried in a new Python process, so it sees nothing that an earlier one changed. That costs about 25 ms each time, plus whatever your module takes to load. Cutting down 200 entries and 2,000 more events took about 2 seconds for that fault. The time grows with the square of the lines that have to stay: a fault that needed 150 took 20 seconds, and one that needed 700 of 1,000 entries took a minute and a half.
 
 It has these limits:
 
 - If even all your lines don't show the difference again, it isn't cut down. You get its usual report, `can't be reproduced` on standard error, and the exit code 1. That happens when the module remembers a lookup that the command made by itself, or normalizes a name to a text that no `type` line can hold.
 - The module has to give the same answers in each run. If they depend on the clock, on chance or on the order of a set, which Python varies between runs, the history that's printed may vary too, and may not show the difference again.
-- Each shorter history is tried on a newly loaded module, but in the same Python process. The last module's imports, environment variables and patches to a library are undone first. Other changes to the interpreter, such as to its recursion limit, are not.
 - If the module crashes Python on a shorter history, the cutting goes on, with the crash's report on standard error. If it never returns, the command waits.
 
 ## A history
@@ -150,6 +151,8 @@ The proofs hold whatever Python answers, and "normalized" means what its functio
 - Each text that differs is in their reports exactly once, as a heading or under one. That a place isn't then printed a second time is only tested.
 - A text only goes under a heading whose text it starts with.
 
+**Python's process** (src/main.stet). Each time that the module is loaded, for the run or for a trial, that's in a call of `scanner.with_process` which has loaded no other. That each such call gets a new process is only tested.
+
 **Cutting down** (`show_cause`, `shrink.cut_down`). `--shrink` tries shorter histories, and each try is a *trial*. The proofs cover which trials are asked for and what's done with their answers, but not that those answers are right. So it isn't proved that a cut-down history shows its difference when you run it, or that it needs every line.
 
 - A run only stops at a difference with `--shrink`, and at one that a lookup really found. It then exits with 1, and prints either a cut-down history or, if the first trial reported no difference, the usual report.
@@ -158,13 +161,14 @@ The proofs hold whatever Python answers, and "normalized" means what its functio
 - Trials were also given those lines without each one, each two neighbors and each entry's events, and none reported a difference.
 
 ## What's only tested
-- That a trial plays the lines that it's given, and answers as a new run of them would. test/shrinking.py checks what's printed by real new runs. With some modules a trial is known to answer wrongly, as REVIEWS.md shows, so run a cut-down history before you rely on it.
+- That a trial plays the lines that it's given, and answers as a new run of them would. test/shrinking.py checks what's printed by real new runs. Its modules include ones that change a library, Python's settings or their process.
+- That waiting changes nothing. test/pauses.py waits 15 seconds before each line, before the end and before it reads the output.
 - That `--shrink` stops at the *first* difference, and has recorded every event and `type` line before it.
 - That a run passes with `--shrink` exactly when it passes without. Both are proved to pass on the same terms, but the proofs are about one run.
 - That `--brief` leaves out every table that it should, and changes neither the summary nor the exit code. The exit code is proved to follow the same rule either way, but the proofs are about one run. test/brief.py compares long runs with and without it.
 - That `--module`'s code stays in the sandbox.
-- The Python module, and the glue that calls it. Generated histories compare the two sides on every prefix after every event, and check both against a plain model (src/model.tests), so a slip that's made in both is caught too. test/long_histories.py checks the built program against a model of its own, with thousands of entries.
-- That an exception or an answer of the wrong type comes back from Python as a failed call, and not as a panic. test/faulty_module.py plants such faults in the real module. An exception whose own `__str__` fails does end in a panic.
+- The Python module, and the glue that calls it (src/scanner.stet and src/scanner.py), including that each reply is to the request that was made. Generated histories compare the two sides on every prefix after every event, and check both against a plain model (src/model.tests), so a slip that's made in both is caught too. test/long_histories.py checks the built program against a model of its own, with thousands of entries.
+- That an exception, an answer of the wrong type or the end of Python's process comes back as a failed call, and doesn't end the run with a panic. test/faulty_module.py plants such faults in the real module.
 - Python's normalization, and that it leaves a prefix of a normalized name as it is, but for a space at its end. The comparison relies on that to reach each branch of the tree.
 - That the last comparison looks up no other text.
 - Reading the options, opening the right files, and which lines are accepted and what each is parsed as.
