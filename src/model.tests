@@ -1,5 +1,5 @@
-// A slow, plain version of the rules in NOTES.md, for tests to judge both sides by. It shares no
-// logic with either, not even the normalization, so keep it that way.
+// A slow, plain version of the rules in README.md and NOTES.md, for tests to judge both sides by.
+// It shares no logic with either, not even the normalization, so keep it that way.
 import ./history { Event, Problem }
 import ./scanner { Row }
 

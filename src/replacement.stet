@@ -64,7 +64,7 @@ spec fn gives_long_name(event: Event) -> Bool {
 }
 
 // What a change does to its entry, and that it does nothing more. The numbers here and in
-// `is_halved` are those in NOTES.md, and are deliberately not taken from the code.
+// `is_halved` are those in README.md, and are deliberately not taken from the code.
 spec fn has_effect(id: Str, change: Change, before: Entry?, after: Entry?) -> Bool {
   match (change, before, after) {
     (:add(name), none, some(now)) => is_named(now, id, name)
