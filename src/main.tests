@@ -1,6 +1,8 @@
 // These run the real main, with the real Python module, on a simulated machine.
 import system { FakeDisk, FakeEnv, FakeLog, FakeStdout }
+import ./comparison { Scope }
 import ./faults
+import ./history
 
 with Env = FakeEnv.new(),
   Fs, Disk = FakeDisk.new(),
