@@ -13,6 +13,12 @@ pub type Scope =
   | everything
   | end  // Nothing.
 
+// How a run reports the differences that it finds.
+pub type Mode =
+  | full
+  | brief   // Without a table for each longer prefix.
+  | shrink  // Only the first, cut down to its cause. So a list of lookups ends at a difference.
+
 // What each side suggests for the same text.
 pub data Answers { typed: Text, from_scan: List<Row>, from_tree: List<Row> }
 
@@ -28,7 +34,7 @@ pub data Interrupted { error: glue.LibraryError, differing: List<Answers> }
 pub type Comparison {
   pub readonly limit: Limit,
   pub readonly scope: Scope,
-  pub readonly stops_early: Bool,  // An event's lookups, or the last ones, end at a difference.
+  pub readonly mode: Mode,
   catalog: Catalog,
   scanner: Scanner,
   roster: Roster = Roster.new(),
@@ -48,7 +54,7 @@ spec fn Comparison.has_state_of(self, other: Comparison) -> Bool {
 }
 
 spec fn Comparison.is_stopped_by(self, differing: [Answers]) -> Bool {
-  @stops_early and differing.size > 0
+  @mode == :shrink and differing.size > 0
 }
 
 // The key's first `end` bytes are whole characters, and the last of them isn't a space.
@@ -90,10 +96,12 @@ pub fn Comparison.new(
   limit: Limit,
   scope: Scope,
   source: Text? = none,
-  stops_early: Bool = false,
+  mode: Mode = :full,
 ) -> Comparison {
-  claim if succeeds { result.limit == limit and result.scope == scope }
-  claim if succeeds { result.stops_early == stops_early }
+  claim if succeeds {
+    result.limit == limit and result.scope == scope and result.mode == mode
+  }
+
   claim before Scanner.new(loaded) { loaded == source }
   claim if succeeds {
     result.catalog.entries.is_empty() and result.differences == 0
@@ -101,13 +109,7 @@ pub fn Comparison.new(
 
   claim fails == python_failed()
 
-  Comparison {
-    limit,
-    scope,
-    stops_early,
-    catalog: Catalog.new(limit),
-    scanner: Scanner.new(source),
-  }
+  Comparison { limit, scope, mode, catalog: Catalog.new(limit), scanner: Scanner.new(source) }
 }
 
 pub fn Comparison.look_up(edit self, typed: Str) -> Answers {
@@ -306,7 +308,7 @@ fn Comparison.compare(edit self, texts: [Str]) -> List<Answers> {
     answers = @look_up(text) catch error { fail Interrupted { error, differing } }
     if answers.differ() {
       differing.push(answers)
-      if @stops_early { break }
+      if @mode == :shrink { break }
     }
   }
 

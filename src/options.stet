@@ -1,6 +1,6 @@
 // The command line. The comments on Options and its fields are the text of `--help`.
 import cli
-import ./comparison { Scope }
+import ./comparison { Mode, Scope }
 import ./ranking { Limit }
 
 // Checks that the prefix tree suggests just what the older Python module does. The history is read
@@ -19,4 +19,12 @@ pub data Options {
 
 pub Options is cli.Cli {
   history as "HISTORY", top as "-n --top N", compare as "--compare", module as "--module FILE"
+}
+
+// With `--shrink`, `--brief` changes nothing.
+pub fn Options.mode(self) -> Mode {
+  claim (result == :shrink) == @shrink
+  claim (result == :brief) == (@brief and not @shrink)
+
+  if @shrink { :shrink } else if @brief { :brief } else { :full }
 }

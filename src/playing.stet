@@ -2,7 +2,7 @@
 import cli
 import glue
 import io
-import ./comparison { Answers, Comparison, Interrupted, has_no_text_twice }
+import ./comparison { Answers, Comparison, Interrupted, Mode, has_no_text_twice }
 import ./history
 import ./printing { differences_are_printed, is_printed, show }
 import ./replacement
@@ -13,49 +13,42 @@ import ./trial { Step }
 pub data Stop { place: Text, answers: Answers, played: List<Step> }
 
 // `place` is left saying how far it got, for the message if it fails.
-pub fn play_history(
-  edit comparison: Comparison,
-  file: cli.File?,
-  edit place: Text,
-  is_brief: Bool,
-) -> Stop? {
+pub fn play_history(edit comparison: Comparison, file: cli.File?, edit place: Text) -> Stop? {
   proved require comparison.differences == 0
   claim if succeeds { has_difference() == (comparison.differences != 0) }
   claim if fails Interrupted(stop) { has_no_text_twice(stop.differing) }
   claim if fails Interrupted(stop) {
-    differences_are_printed(is_brief, except: stop.differing)
+    differences_are_printed(comparison.mode, except: stop.differing)
   } else if succeeds and result is some(first) {
-    comparison.stops_early and is_difference(first.answers)
+    comparison.mode == :shrink and is_difference(first.answers)
   } else {
-    differences_are_printed(is_brief, except: [])
+    differences_are_printed(comparison.mode, except: [])
   }
 
   claim if succeeds and result is some(first) { are_own_lines(first.played) }
-  claim if succeeds and comparison.stops_early { (result is none) == not has_difference() }
-  claim if succeeds and result is none { is_played_out(comparison.stops_early) }
-  claim comparison.stops_early == old comparison.stops_early
+  claim if succeeds and comparison.mode == :shrink { (result is none) == not has_difference() }
+  claim if succeeds and result is none { is_played_out(comparison.mode) }
+  claim comparison.mode == old comparison.mode
   claim python_failed() == (fails glue.LibraryError or fails Interrupted)
   claim fails == (python_failed() or history_failed())
 
   var reader = io.reader_or_stdin(file?.path()), line_number = 0, played = List<Step>()
   while reader.read_line() is some(line) {
     invariant comparison.differences >= 0 and has_difference() == (comparison.differences > 0)
-    invariant differences_are_printed(is_brief, except: [])
-    invariant lines_are_parsed()
-      and events_are_applied()
-      and typing_is_answered(comparison.stops_early)
+    invariant differences_are_printed(comparison.mode, except: [])
+    invariant lines_are_parsed() and events_are_applied() and typing_is_answered(comparison.mode)
     invariant are_own_lines(played) and every step in played { step.line_number <= line_number }
-    invariant not (comparison.stops_early and has_difference())
+    invariant not (comparison.mode == :shrink and has_difference())
     invariant not python_failed() and not history_failed()
 
     line_number += 1
     place = "line {line_number}"
     parsed = history.parse_line(line)
-    difference = play(edit comparison, parsed, place, is_brief)
+    difference = play(edit comparison, parsed, place)
 
     // A `type` line that differs is that lookup, and doesn't come before it.
     is_step = parsed is :event(_) or parsed is :typed(_) and difference is none
-    if comparison.stops_early and is_step {
+    if comparison.mode == :shrink and is_step {
       played.push(Step { line_number, written: line.trim().utf8_lossy(), line: parsed })
     }
 
@@ -64,23 +57,23 @@ pub fn play_history(
 
   place = "end"
   differing = comparison.finish()
-  Stop { place, answers: try show_or_stop(comparison, place, differing, is_brief), played }
+  Stop { place, answers: try show_or_stop(comparison.mode, place, differing), played }
 }
 
-fn play(edit comparison: Comparison, line: history.Line, place: Str, is_brief: Bool) -> Answers? {
+fn play(edit comparison: Comparison, line: history.Line, place: Str) -> Answers? {
   claim python_failed() == (fails glue.LibraryError or fails Interrupted)
   claim fails == (python_failed() or history_failed())
-  claim if succeeds and comparison.stops_early { (result is none) == not has_difference() }
+  claim if succeeds and comparison.mode == :shrink { (result is none) == not has_difference() }
   claim if succeeds and line is :event(given) { Comparison.apply(event: given) returned _ }
-  claim if succeeds and line is :typed(text) { is_answered(text, comparison.stops_early) }
-  claim comparison.stops_early == old comparison.stops_early
+  claim if succeeds and line is :typed(text) { is_answered(text, comparison.mode) }
+  claim comparison.mode == old comparison.mode
   claim if fails Interrupted(stop) { has_no_text_twice(stop.differing) }
   claim if fails Interrupted(stop) {
-    differences_are_printed(is_brief, except: stop.differing)
+    differences_are_printed(comparison.mode, except: stop.differing)
   } else if succeeds and result is some(answers) {
-    comparison.stops_early and is_difference(answers)
+    comparison.mode == :shrink and is_difference(answers)
   } else {
-    differences_are_printed(is_brief, except: [])
+    differences_are_printed(comparison.mode, except: [])
   }
 
   claim if succeeds {
@@ -94,15 +87,15 @@ fn play(edit comparison: Comparison, line: history.Line, place: Str, is_brief: B
     :blank => []
   }
 
-  show_or_stop(comparison, place, found, is_brief)
+  show_or_stop(comparison.mode, place, found)
 }
 
 // With `--shrink`, this prints nothing, and returns the difference to stop at, if there is one.
-fn show_or_stop(comparison: Comparison, place: Str, found: [Answers], is_brief: Bool) -> Answers? {
+fn show_or_stop(mode: Mode, place: Str, found: [Answers]) -> Answers? {
   proved require has_no_text_twice(found)
 
-  if comparison.stops_early { return found.first_where(answers => answers.differ()) }
-  show(place, found, is_brief)
+  if mode == :shrink { return found.first_where(answers => answers.differ()) }
+  show(place, found, mode)
   none
 }
 
@@ -123,11 +116,11 @@ pub spec fn are_own_lines(steps: [Step]) -> Bool {
   }
 }
 
-pub spec fn is_played_out(is_quiet: Bool) -> Bool {
+pub spec fn is_played_out(mode: Mode) -> Bool {
   (io.Reader.read_line returned none)
     and lines_are_parsed()
     and events_are_applied()
-    and typing_is_answered(is_quiet)
+    and typing_is_answered(mode)
     and (Comparison.finish returned _)
     and after Comparison.apply(_, _) returned _ { Comparison.finish returned _ }
 }
@@ -140,13 +133,13 @@ spec fn events_are_applied() -> Bool {
   after history.parse_line(_) returned :event(parsed) { Comparison.apply(event: parsed) returned _ }
 }
 
-spec fn typing_is_answered(is_quiet: Bool) -> Bool {
-  after history.parse_line(_) returned :typed(text) { is_answered(text, is_quiet) }
+spec fn typing_is_answered(mode: Mode) -> Bool {
+  after history.parse_line(_) returned :typed(text) { is_answered(text, mode) }
 }
 
-spec fn is_answered(text: Str, is_quiet: Bool) -> Bool {
+spec fn is_answered(text: Str, mode: Mode) -> Bool {
   any Comparison.look_up(_, typed) returned answers {
-    typed == text and (is_quiet or is_printed(answers))
+    typed == text and (mode == :shrink or is_printed(answers))
   }
 }
 

@@ -1,6 +1,6 @@
 // Prints the reports that report.stet words, and defines for claims what it is to be printed.
 import ./brief
-import ./comparison { Answers, Comparison, has_no_text_twice }
+import ./comparison { Answers, Comparison, Mode, has_no_text_twice }
 import ./report
 import ./shrink
 
@@ -10,16 +10,16 @@ pub fn print(text: Str) {
   Console.print(text.trim_suffix("\n"))
 }
 
-pub fn show(place: Str, shown: [Answers], is_brief: Bool) {
+pub fn show(place: Str, shown: [Answers], mode: Mode) {
   proved require has_no_text_twice(shown)
-  claim every answers in shown { is_shown(answers, is_brief) }
+  claim every answers in shown { is_shown(answers, mode) }
   claim if shown is [only] { is_printed(only) }  // So a `type` line is printed as usual.
-  claim if is_brief { show_groups.calls.size == 1 }
+  claim if mode == :brief { show_groups.calls.size == 1 }
   claim before show_groups(_, groups) {
     every answers in shown { brief.times_named(groups, answers.typed) == 1 }
   }
 
-  if is_brief {
+  if mode == :brief {
     show_groups(place, brief.group(shown))
   } else {
     for answers in shown { print(report.answers(place, answers)) }
@@ -35,14 +35,14 @@ fn show_groups(place: Str, groups: [brief.Group]) {
 }
 
 // Each lookup that differed has been printed since, apart from the listed ones.
-pub spec fn differences_are_printed(is_brief: Bool, except: [Answers]) -> Bool {
+pub spec fn differences_are_printed(mode: Mode, except: [Answers]) -> Bool {
   after Comparison.look_up(_, _) returned answers {
-    not answers.differ() or except.has(answers) or is_shown(answers, is_brief)
+    not answers.differ() or except.has(answers) or is_shown(answers, mode)
   }
 }
 
-spec fn is_shown(answers: Answers, is_brief: Bool) -> Bool {
-  if is_brief { is_printed_in_group(answers) } else { is_printed(answers) }
+spec fn is_shown(answers: Answers, mode: Mode) -> Bool {
+  if mode == :brief { is_printed_in_group(answers) } else { is_printed(answers) }
 }
 
 pub spec fn is_printed(answers: Answers) -> Bool {

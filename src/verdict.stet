@@ -39,29 +39,29 @@ pub fn check_history(options: Options, source: Text?) -> Ending {
   // however the run ends, and then the run doesn't pass.
   claim match result {
     :stopped(stop) => options.shrink and is_difference(stop.answers) and are_own_lines(stop.played)
-    :exit(_) => differences_are_printed(options.brief, except: [])
+    :exit(_) => differences_are_printed(options.mode(), except: [])
   }
 
   claim if result is :exit(0) { not has_difference() }
   claim if result is :exit(1) { has_difference() and not options.shrink }
 
   // There's only a verdict if the whole history was played, and then everything was compared.
-  claim if result is :exit(0 | 1) { is_played_out(is_quiet: options.shrink) }
+  claim if result is :exit(0 | 1) { is_played_out(options.mode()) }
   claim if result is :exit(code) { code == promised_exit_code() }
 
-  var comparison = Comparison.new(options.top, options.compare, source, options.shrink) catch e {
+  var comparison = Comparison.new(options.top, options.compare, source, options.mode()) catch e {
     return :exit(report_exception("start", e))
   }
 
   var place = ""
-  stopped = play_history(edit comparison, options.history, edit place, options.brief) catch e {
+  stopped = play_history(edit comparison, options.history, edit place) catch e {
     at = system.unquoted_line(place)
     return :exit(match e {
       io.Error(reason) => io.report(2, "suggest-check: {reason}")
       history.Problem(problem) => io.report(2, "suggest-check: {at}: {problem.message}")
       glue.LibraryError(error) => report_exception(place, error)
       Interrupted(stop) => {
-        show(place, stop.differing, options.brief)
+        show(place, stop.differing, options.mode())
         report_exception(place, stop.error)
       }
     })
@@ -89,7 +89,7 @@ pub fn show_cause(stop: Stop, source: Text?, limit: Limit) {
   match shrink.cut_down(Setup { source, limit, typed: stop.answers.typed }, stop.played) {
     some(example) => print(report.cut_down(stop.place, example))
     none => {
-      show(stop.place, [stop.answers], is_brief: false)
+      show(stop.place, [stop.answers], :full)
       Log.line("suggest-check: this difference can't be reproduced from the history's own lines")
     }
   }
@@ -98,7 +98,7 @@ pub fn show_cause(stop: Stop, source: Text?, limit: Limit) {
 spec fn follows(options: Options, comparison: Comparison) -> Bool {
   comparison.limit == options.top
     and comparison.scope == options.compare
-    and comparison.stops_early == options.shrink
+    and comparison.mode == options.mode()
 }
 
 spec fn promised_exit_code() -> Int {
