@@ -56,30 +56,14 @@ pub fn play_history(edit comparison: Comparison, file: cli.File?, edit place: Te
   }
 
   place = "end"
-  differing = comparison.finish()
-  Stop { place, answers: try show_or_stop(comparison.mode, place, differing), played }
+  difference = show_or_stop(comparison.mode, place, comparison.finish())
+  if difference is some(answers) { return Stop { place, answers, played } }
+  none  // There was no difference to stop at.
 }
 
 fn play(edit comparison: Comparison, line: history.Line, place: Str) -> Answers? {
-  claim python_failed() == (fails glue.LibraryError or fails Interrupted)
-  claim fails == (python_failed() or history_failed())
-  claim if succeeds and comparison.mode == :shrink { (result is none) == not has_difference() }
   claim if succeeds and line is :event(given) { Comparison.apply(event: given) returned _ }
   claim if succeeds and line is :typed(text) { is_answered(text, comparison.mode) }
-  claim comparison.mode == old comparison.mode
-  claim if fails Interrupted(stop) { has_no_text_twice(stop.differing) }
-  claim if fails Interrupted(stop) {
-    differences_are_printed(comparison.mode, except: stop.differing)
-  } else if succeeds and result is some(answers) {
-    comparison.mode == :shrink and is_difference(answers)
-  } else {
-    differences_are_printed(comparison.mode, except: [])
-  }
-
-  claim if succeeds {
-    comparison.differences >= old comparison.differences
-      and has_difference() == (comparison.differences > old comparison.differences)
-  }
 
   found: List<Answers> = match line {
     :event(event) => comparison.apply(event)

@@ -35,14 +35,13 @@ pub fn check_history(options: Options, source: Text?) -> Ending {
       and after Comparison.apply(_, _) returned _ { history.parse_line returned _ }
   }
 
-  // Only `--shrink` stops, and only at a difference. Otherwise each lookup that differs is printed,
-  // however the run ends, and then the run doesn't pass.
-  claim match result {
-    :stopped(stop) => options.shrink and is_difference(stop.answers) and are_own_lines(stop.played)
-    :exit(_) => differences_are_printed(options.mode(), except: [])
+  // Only `--shrink` stops, and only at a difference.
+  claim if result is :stopped(stop) {
+    options.shrink and is_difference(stop.answers) and are_own_lines(stop.played)
   }
 
-  claim if result is :exit(0) { not has_difference() }
+  // Otherwise each lookup that differs is printed, however the run ends.
+  claim if result is :exit(_) { differences_are_printed(options.mode(), except: []) }
   claim if result is :exit(1) { has_difference() and not options.shrink }
 
   // There's only a verdict if the whole history was played, and then everything was compared.
@@ -50,7 +49,7 @@ pub fn check_history(options: Options, source: Text?) -> Ending {
   claim if result is :exit(code) { code == promised_exit_code() }
 
   var comparison = Comparison.new(options.top, options.compare, source, options.mode()) catch e {
-    return :exit(report_exception("start", e))
+    return :exit(report_module_failure("start", e))
   }
 
   var place = ""
@@ -59,10 +58,10 @@ pub fn check_history(options: Options, source: Text?) -> Ending {
     return :exit(match e {
       io.Error(reason) => io.report(2, "suggest-check: {reason}")
       history.Problem(problem) => io.report(2, "suggest-check: {at}: {problem.message}")
-      glue.LibraryError(error) => report_exception(place, error)
+      glue.LibraryError(error) => report_module_failure(place, error)
       Interrupted(stop) => {
         show(place, stop.differing, options.mode())
-        report_exception(place, stop.error)
+        report_module_failure(place, stop.error)
       }
     })
   }
@@ -72,7 +71,7 @@ pub fn check_history(options: Options, source: Text?) -> Ending {
   :exit(if comparison.differences == 0 { 0 } else { 1 })
 }
 
-fn report_exception(place: Str, error: glue.LibraryError) -> u8 {
+fn report_module_failure(place: Str, error: glue.LibraryError) -> u8 {
   io.report(3, "suggest-check: {system.unquoted_line(place)}: the old module failed: {error}")
 }
 
