@@ -78,12 +78,20 @@ spec fn later_words_are_looked_up(key: Str) -> Bool {
   every word in key.text_parts(" ")[1..] { is_looked_up(word) }
 }
 
-// The list has every lookup that differed, and no other.
-spec fn are_the_differences(found: [Answers]) -> Bool {
-  (every Comparison.look_up(_, _) returned answers { not answers.differ() or found.has(answers) })
-    and every listed in found {
-      listed.differ() and any Comparison.look_up(_, _) returned answers { answers == listed }
-    }
+// The list has every lookup that differed and no other, each text once, and all were counted.
+spec fn Comparison.has_found(self, differing: [Answers], since: Comparison) -> Bool {
+  are_all_listed = every Comparison.look_up(_, _) returned answers {
+    not answers.differ() or differing.has(answers)
+  }
+
+  are_all_real = every listed in differing {
+    listed.differ() and any Comparison.look_up(_, _) returned answers { answers == listed }
+  }
+
+  are_all_listed
+    and are_all_real
+    and has_no_text_twice(differing)
+    and @differences == since.differences + differing.size
 }
 
 pub spec fn has_no_text_twice(found: [Answers]) -> Bool {
@@ -113,7 +121,7 @@ pub fn Comparison.new(
 }
 
 pub fn Comparison.look_up(edit self, typed: Str) -> Answers {
-  claim if succeeds { @differences == old @differences + Int(result.differ()) }
+  claim @differences == old @differences + Int(succeeds and result.differ())
   claim if succeeds {
     result.typed == typed
       and replacement.is_answer(@catalog.entries, typed, @limit, result.from_tree)
@@ -179,17 +187,9 @@ pub fn Comparison.apply(edit self, event: Event) -> List<Answers> {
     }
   }
 
-  claim if succeeds {
-    are_the_differences(result) and @differences == old @differences + result.size
-  }
-
-  claim if succeeds { has_no_text_twice(result) }
-  claim if fails Interrupted(stop) { has_no_text_twice(stop.differing) }
-  claim if fails Interrupted(stop) {
-    are_the_differences(stop.differing)
-  } else {
-    succeeds or Comparison.look_up never called
-  }
+  claim if succeeds { @has_found(result, since: old self) }
+  claim if fails Interrupted(stop) { @has_found(stop.differing, since: old self) }
+  claim succeeds or fails Interrupted or Comparison.look_up never called
 
   keys_before = @keys_of(event)
   replacement.apply(edit @catalog, event, @scanner)  // This goes first, since it may refuse.
@@ -206,32 +206,9 @@ pub fn Comparison.apply(edit self, event: Event) -> List<Answers> {
   if event is :change(_, :add(name) | :rename(name) | :alias(name)) { @names.add(name) }
   match @scope {
     :changed if event is :change(_, _) => @compare(prefixes(keys_before + keys_after))
-    :changed | :everything => @compare_all()
+    :changed | :everything => @compare(prefixes(@keys.keys()))
     :end => []
   }
-}
-
-// Returns the answers that differ, over every prefix of every name and alias so far.
-fn Comparison.compare_all(edit self) -> List<Answers> {
-  claim @has_state_of(old self)
-  claim fails == python_failed()
-  claim if succeeds and not @is_stopped_by(result) {
-    is_compared("") and every key in @keys { is_compared(key) }
-  }
-
-  claim if succeeds {
-    are_the_differences(result) and @differences == old @differences + result.size
-  }
-
-  claim if succeeds { has_no_text_twice(result) }
-  claim if fails Interrupted(stop) { has_no_text_twice(stop.differing) }
-  claim if fails Interrupted(stop) {
-    are_the_differences(stop.differing)
-  } else {
-    succeeds or Comparison.look_up never called
-  }
-
-  @compare(prefixes(@keys.keys()))
 }
 
 // The last comparison, for when the history has ended. Returns the answers that differ.
@@ -247,17 +224,8 @@ pub fn Comparison.finish(edit self) -> List<Answers> {
   // No text is looked up twice.
   claim before Comparison.look_up(_, typed) { not is_looked_up(typed) }
 
-  claim if succeeds {
-    are_the_differences(result) and @differences == old @differences + result.size
-  }
-
-  claim if succeeds { has_no_text_twice(result) }
-  claim if fails Interrupted(stop) { has_no_text_twice(stop.differing) }
-  claim if fails Interrupted(stop) {
-    are_the_differences(stop.differing)
-  } else {
-    succeeds or Comparison.look_up never called
-  }
+  claim if succeeds { @has_found(result, since: old self) }
+  claim if fails Interrupted(stop) { @has_found(stop.differing, since: old self) }
 
   @compare(final_texts(@names.keys(), @keys.keys()))
 }
@@ -286,17 +254,8 @@ fn Comparison.compare(edit self, texts: [Str]) -> List<Answers> {
 
   claim before Comparison.look_up(_, typed) { not is_looked_up(typed) }
 
-  claim if succeeds {
-    are_the_differences(result) and @differences == old @differences + result.size
-  }
-
-  claim if succeeds { has_no_text_twice(result) }
-  claim if fails Interrupted(stop) { has_no_text_twice(stop.differing) }
-  claim if fails Interrupted(stop) {
-    are_the_differences(stop.differing)
-  } else {
-    succeeds or Comparison.look_up never called
-  }
+  claim if succeeds { @has_found(result, since: old self) }
+  claim if fails Interrupted(stop) { @has_found(stop.differing, since: old self) }
 
   var differing = List<Answers>()
   for at, text in texts {

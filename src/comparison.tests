@@ -20,10 +20,10 @@ test "a different score is a difference, even in the same order" {
   scanner.with_process(() => {
     var comparison = two_entries(:changed)
     comparison.scanner.apply(:change("1", :pick))
-    differing = comparison.compare_all()
-    expect typed(differing) == ["", "a", "ab"] and comparison.differences == 3
-    expect differing[1].from_scan == [Row { id: "1", name: "Ab", score: 100 }]
-    expect differing[1].from_tree == [Row { id: "1", name: "Ab", score: 0 }]
+    differing = comparison.finish()
+    expect typed(differing) == ["", "Ab", "a", "ab"] and comparison.differences == 4
+    expect differing[2].from_scan == [Row { id: "1", name: "Ab", score: 100 }]
+    expect differing[2].from_tree == [Row { id: "1", name: "Ab", score: 0 }]
   })
 }
 
@@ -40,7 +40,7 @@ test "the scope says how soon a difference in another entry is seen" {
 
     expect typed(comparison.apply(:change("2", :pick))) == expected
     expect typed(comparison.apply(:age)).size == if scope == :end { 0 } else { 3 }
-    expect typed(comparison.compare_all()) == ["", "a", "ab"]
+    expect typed(comparison.finish()) == ["", "Ab", "a", "ab"]
   })
 }
 
@@ -49,7 +49,7 @@ test "what's left under a former name is found" {
     var comparison = two_entries(:changed)
     comparison.scanner.apply(:change("1", :alias("Ab")))
     expect typed(comparison.apply(:change("1", :rename("Xy")))) == ["a", "ab"]
-    expect typed(comparison.compare_all()) == ["a", "ab"]
+    expect typed(comparison.finish()) == ["Ab", "a", "ab"]
   })
 }
 
@@ -62,7 +62,7 @@ test "a name that the tree loses is still compared" {
   scanner.with_process(() => {
     var comparison = two_entries(scope, loses_xy())
     expect typed(comparison.apply(:change(id, change))).has("xy") == (scope != :end)
-    expect typed(comparison.compare_all()).last_items(2) == ["x", "xy"]
+    expect typed(comparison.finish()).last_items(2) == ["x", "xy"]
   })
 }
 
@@ -79,7 +79,7 @@ test "an event that's refused reaches neither side" {
   scanner.with_process(() => {
     var comparison = two_entries(:everything)
     expect comparison.apply(:change("1", :add("Other"))) fails Problem.id_in_use
-    expect comparison.compare_all().is_empty() and comparison.events == 2
+    expect comparison.finish().is_empty() and comparison.events == 2
   })
 }
 
