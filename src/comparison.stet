@@ -3,7 +3,7 @@ import glue
 import ./catalog { Catalog }
 import ./history { Event }
 import ./ranking { Limit }
-import ./replacement
+import ./replacement { given_name }
 import ./roster { Roster }
 import ./scanner { Row, Scanner, normalized_to, python_failed }
 
@@ -95,9 +95,7 @@ spec fn Comparison.has_found(self, differing: [Answers], since: Comparison) -> B
 }
 
 pub spec fn has_no_text_twice(found: [Answers]) -> Bool {
-  every j in 0..found.size {
-    every i in 0..j { found[i].typed != found[j].typed }
-  }
+  found.all_distinct(answers => answers.typed)
 }
 
 pub fn Comparison.new(
@@ -172,7 +170,7 @@ pub fn Comparison.apply(edit self, event: Event) -> List<Answers> {
   // A name that's given is kept for good, whatever either side did with it.
   claim every name in old @names { @names.has(name) }
   claim every key in old @keys { @keys.has(key) }
-  claim if succeeds and event is :change(_, :add(name) | :rename(name) | :alias(name)) {
+  claim if succeeds and given_name(event) is some(name) {
     @names.has(name) and any key in @keys { normalized_to(name, key) }
   }
 
@@ -182,7 +180,7 @@ pub fn Comparison.apply(edit self, event: Event) -> List<Answers> {
       :changed if event is :change(id, _) => every key: Text {
         if (old @roster).has_key(id, key) or @roster.has_key(id, key) { is_compared(key) }
       }
-      :changed | :everything => every key in @keys { is_compared(key) }
+      :changed | :everything => is_compared("") and every key in @keys { is_compared(key) }
       :end => true
     }
   }
@@ -198,7 +196,7 @@ pub fn Comparison.apply(edit self, event: Event) -> List<Answers> {
   @events += 1
 
   keys_after = @keys_of(event)
-  prove if event is :change(_, :add(name) | :rename(name) | :alias(name)) {
+  prove if given_name(event) is some(name) {
     any key in keys_after { normalized_to(name, key) }
   }
 
@@ -245,7 +243,7 @@ fn Comparison.keys_of(self, event: Event) -> List<Text> {
 }
 
 fn Comparison.compare(edit self, texts: [Str]) -> List<Answers> {
-  proved require are_distinct(texts)
+  proved require texts.all_distinct(text => text)
   claim @has_state_of(old self)
   claim fails == python_failed()
   claim if succeeds and not @is_stopped_by(result) {
@@ -274,15 +272,9 @@ fn Comparison.compare(edit self, texts: [Str]) -> List<Answers> {
   differing
 }
 
-spec fn are_distinct(texts: [Str]) -> Bool {
-  every j in 0..texts.size {
-    every i in 0..j { texts[i] != texts[j] }
-  }
-}
-
 // Returns the names, and the keys' prefixes and later words, each once and in order.
 fn final_texts(names: [Text], keys: [Text]) -> List<Str> {
-  claim are_distinct(result)
+  claim result.all_distinct(text => text)
   claim has_prefixes(result, "") and every key in keys { has_prefixes(result, key) }
   claim every name in names { result.has(name) }
   claim every key in keys { has_later_words(result, key) }
@@ -305,7 +297,7 @@ spec fn has_later_words(texts: [Str], key: Str) -> Bool {
 // Returns each prefix once, in order. One that ends in a space is the same as the one before it
 // once it's normalized, so it's left out.
 fn prefixes(keys: [Text]) -> List<Str> {
-  claim are_distinct(result)
+  claim result.all_distinct(text => text)
   claim has_prefixes(result, "") and every key in keys { has_prefixes(result, key) }
 
   var found: List<Str> = [""]

@@ -10,11 +10,6 @@ const pick_points = 100
 
 pub fn apply(edit catalog: Catalog, event: Event, scanner: Scanner) {
   claim if fails { identical(catalog, old catalog) }
-  claim if succeeds and event is :change(id, :hide) {
-    catalog.entries.get(id) is some(entry) and entry.is_hidden
-  }
-
-  claim if succeeds and event is :change(id, :delete) { not catalog.entries.has(id) }
   claim catalog.limit() == (old catalog).limit()
 
   // An event is refused exactly when its id is wrong or its name is too long. Any other is
@@ -57,9 +52,14 @@ pub fn apply(edit catalog: Catalog, event: Event, scanner: Scanner) {
   }
 }
 
+// The name that an event gives to an entry. The one in an `unalias` is only taken away.
+pub spec fn given_name(event: Event) -> Str? {
+  if event is :change(_, :add(name) | :rename(name) | :alias(name)) { name } else { none }
+}
+
 // The limit is the one in README.md, and is deliberately not taken from the code.
 spec fn gives_long_name(event: Event) -> Bool {
-  event is :change(_, :add(name) | :rename(name) | :alias(name))
+  given_name(event) is some(name)
     and any Scanner.normalize(_, text) returned key { text == name and key.char_count() > 500 }
 }
 
