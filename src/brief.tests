@@ -1,4 +1,4 @@
-import ./scanner { Row }
+import ./old_module { Row }
 
 fn scored(typed: Str, scan: Int = 13, tree: Int = 12) -> Answers {
   Answers {

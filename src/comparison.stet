@@ -2,10 +2,10 @@
 import glue
 import ./catalog { Catalog }
 import ./history { Event }
+import ./old_module { Row, Scanner, normalized_to, python_failed }
 import ./ranking { Limit }
 import ./replacement { given_name }
 import ./roster { Roster }
-import ./scanner { Row, Scanner, normalized_to, python_failed }
 
 // What's compared after each event. It has no effect on `finish`.
 pub type Scope =

@@ -1,6 +1,7 @@
 import ./faults
 import ./history { Change, Problem }
 import ./model { Model }
+import ./relay
 
 expect prefixes([]) == [""]
 expect prefixes(["ab", "a c", "", "ab"]) == ["", "a", "a c", "ab"]
@@ -17,7 +18,7 @@ fn two_entries(scope: Scope, source: Text? = none) -> Comparison {
 fn typed(differing: [Answers]) -> List<Text> { differing.map(answers => answers.typed) }
 
 test "a different score is a difference, even in the same order" {
-  scanner.with_process(() => {
+  relay.with_process(() => {
     var comparison = two_entries(:changed)
     comparison.scanner.apply(:change("1", :pick))
     differing = comparison.finish()
@@ -29,7 +30,7 @@ test "a different score is a difference, even in the same order" {
 
 test "the scope says how soon a difference in another entry is seen" {
   scope = each(Scope.all)
-  scanner.with_process(() => {
+  relay.with_process(() => {
     var comparison = two_entries(scope)
     comparison.scanner.apply(:change("1", :pick))
     expected: List<Text> = match scope {
@@ -45,7 +46,7 @@ test "the scope says how soon a difference in another entry is seen" {
 }
 
 test "what's left under a former name is found" {
-  scanner.with_process(() => {
+  relay.with_process(() => {
     var comparison = two_entries(:changed)
     comparison.scanner.apply(:change("1", :alias("Ab")))
     expect typed(comparison.apply(:change("1", :rename("Xy")))) == ["a", "ab"]
@@ -59,7 +60,7 @@ fn loses_xy() -> Text { faults.misnormalizes_once("Xy", "ab") }
 test "a name that the tree loses is still compared" {
   scope = each(Scope.all)
   (id, change) = each(("1", Change.alias("Xy")), ("1", :rename("Xy")), ("3", :add("Xy")))
-  scanner.with_process(() => {
+  relay.with_process(() => {
     var comparison = two_entries(scope, loses_xy())
     expect typed(comparison.apply(:change(id, change))).has("xy") == (scope != :end)
     expect typed(comparison.finish()).last_items(2) == ["x", "xy"]
@@ -67,7 +68,7 @@ test "a name that the tree loses is still compared" {
 }
 
 test "an alias that's lost while its entry is hidden is found as soon as that's shown" {
-  scanner.with_process(() => {
+  relay.with_process(() => {
     var comparison = two_entries(:changed, loses_xy())
     expect comparison.apply(:change("1", :hide)).is_empty()
     expect comparison.apply(:change("1", :alias("Xy"))).is_empty()
@@ -76,7 +77,7 @@ test "an alias that's lost while its entry is hidden is found as soon as that's 
 }
 
 test "an event that's refused reaches neither side" {
-  scanner.with_process(() => {
+  relay.with_process(() => {
     var comparison = two_entries(:everything)
     expect comparison.apply(:change("1", :add("Other"))) fails Problem.id_in_use
     expect comparison.finish().is_empty() and comparison.events == 2
@@ -89,7 +90,7 @@ test "a name is accepted up to 500 normalized code points, and one more reaches 
   extra = each("", "x")
   name = piece.repeat(500 / size) + extra
   (id, change) = each(("3", Change.add(name)), ("1", :rename(name)), ("1", :alias(name)))
-  scanner.with_process(() => {
+  relay.with_process(() => {
     var comparison = two_entries(:end)
     if extra.is_empty() {
       expect comparison.apply(:change(id, change)) == []
@@ -156,7 +157,7 @@ test "after every event, the two sides agree on every prefix, and with a plain m
   steps: [Step; 32],
 ) {
   set_time_limit(120s)
-  scanner.with_process(() => {
+  relay.with_process(() => {
     var comparison = Comparison.new(limit, :everything), plain = Model.new()
     for at, name in first_names {
       play(edit comparison, edit plain, :change("{at + 1}", :add(names[name])))
@@ -172,7 +173,7 @@ test "the end has each prefix, written name and later word once, and nothing els
   scope: Scope,
   steps: [Step; 16],
 ) {
-  scanner.with_process(() => {
+  relay.with_process(() => {
     var comparison = Comparison.new(2, scope), plain = Model.new()
     for step in [Step.add(1, 0), :add(2, 0)] + steps[..] {
       for event in step.events() { play(edit comparison, edit plain, event) }
@@ -187,7 +188,7 @@ test "the end has each prefix, written name and later word once, and nothing els
 
 // Generated histories seldom age one score often enough to round it.
 test "both sides round a score down to nothing, hidden or not" {
-  scanner.with_process(() => {
+  relay.with_process(() => {
     var comparison = Comparison.new(2, :everything), plain = Model.new()
     for (id, name) in [("1", "b"), ("2", "a")] {
       play(edit comparison, edit plain, :change(id, :add(name)))
@@ -206,7 +207,7 @@ test "both sides round a score down to nothing, hidden or not" {
 }
 
 test "entries with the same name come in code point order of their ids, on both sides" {
-  scanner.with_process(() => {
+  relay.with_process(() => {
     var comparison = Comparison.new(5, :everything)
     for id in ["é", "a", "9", "B", "10"] {
       expect comparison.apply(:change(id, :add("Plan"))) == []

@@ -1,6 +1,6 @@
 // The source of the older module, with faults planted in it, and histories to try it on.
 import ./history
-import ./scanner { Legacy }
+import ./scanner { Python }
 import ./trial { Step }
 
 const original: [u8] = embed "../legacy/autocomplete.py"
@@ -76,7 +76,7 @@ pub fn is_erratic() -> Text {
 
 // Each text that a module has been asked to suggest for, in this test.
 pub fn looked_up() -> List<Text> {
-  Legacy.serve_trade.calls.filter_map(call => {
+  Python.serve_trade.calls.filter_map(call => {
     if call.args.answer is :suggest(typed, _) { typed } else { none }
   })
 }

@@ -4,18 +4,20 @@
 // prints each text whose suggestions differ.
 import cli
 import io
+import ./old_module { Scanner }
 import ./options { Options }
-import ./scanner { Legacy, Scanner }
+import ./relay
+import ./scanner { Python }
 import ./verdict { check_history, show_cause }
 
 // Each module that's loaded, for the run or for a trial, is the first in its Python process.
-claim before Scanner.new(_) inside scanner.with_process { Scanner.new never called }
+claim before Scanner.new(_) inside relay.with_process { Scanner.new never called }
 
 fn main() -> u8 {
   // The history is checked once, with the options and the module that were given.
   claim check_history.calls.size <= 1
-  claim never uses Legacy except [scanner.with_process]
-  claim never uses scanner.ask except [check_history, show_cause]
+  claim never uses Python except [relay.with_process]
+  claim never uses relay.ask_relay except [check_history, show_cause]
   claim before check_history(given, loaded) {
     (any cli.read<Options>(_, _, _, _, _) returned read { identical(read, given) })
       and any read_module(_) returned text { text == loaded }
@@ -37,7 +39,7 @@ fn main() -> u8 {
 
   options = cli.read<Options>("suggest-check") catch e { return cli.report(e) }
   source = read_module(options.module) catch e { return io.report(2, "suggest-check: {e}") }
-  match scanner.with_process(() => check_history(options, source)) {
+  match relay.with_process(() => check_history(options, source)) {
     :exit(code) => code
     :stopped(stop) => {
       show_cause(stop, source, options.top)

@@ -1,7 +1,7 @@
 // A slow, plain version of the rules in README.md and NOTES.md, for tests to judge both sides by.
 // It shares no logic with either, not even the normalization, so keep it that way.
 import ./history { Event, Problem }
-import ./scanner { Row }
+import ./old_module { Row }
 
 // The only names that the model knows, each with its normalized form.
 pub const spellings: List<(Text, Text)> = [

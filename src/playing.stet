@@ -4,9 +4,9 @@ import glue
 import io
 import ./comparison { Answers, Comparison, Interrupted, Mode, has_no_text_twice }
 import ./history
+import ./old_module { python_failed }
 import ./printing { differences_are_printed, is_printed, show }
 import ./replacement
-import ./scanner { python_failed }
 import ./trial { Step }
 
 // The difference that `--shrink` stops at, and the lines that were played before that lookup.

@@ -3,8 +3,8 @@
 import glue
 import ./catalog { Catalog, Entry }
 import ./history { Change, Event, Problem, max_name_length }
+import ./old_module { Row, Scanner, normalized_to, python_failed }
 import ./ranking { Label, Suggestion }
-import ./scanner { Row, Scanner, normalized_to, python_failed }
 
 const pick_points = 100
 

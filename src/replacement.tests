@@ -1,4 +1,4 @@
-import ./scanner { with_process }
+import ./relay { with_process }
 
 // Applies events that are written as in a history, with "; " between them.
 fn after(events: Str) -> Catalog {

@@ -4,7 +4,7 @@ import printf
 import unicode
 import ./brief { Group }
 import ./comparison { Answers }
-import ./scanner { Row }
+import ./old_module { Row }
 import ./shrink { Example }
 import ./trial
 

@@ -1,7 +1,7 @@
 // The names that the history has given each entry, in their normalized form. They're worked out
 // from the events alone, so that a name is still compared when one side has lost it.
 import ./history { Change, Event }
-import ./scanner { Scanner, normalized_to, python_failed }
+import ./old_module { Scanner, normalized_to, python_failed }
 
 pub data Names { key: Text, aliases: Set<Text> = Set() }
 

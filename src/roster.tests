@@ -1,5 +1,5 @@
 import ./history { Change }
-import ./scanner { with_process }
+import ./relay { with_process }
 
 // The keys of entry 1 after the changes. Entry 2 has to be left alone.
 fn keys_after(changes: [Change]) -> Text {

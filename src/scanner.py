@@ -13,6 +13,9 @@ EXIT_SECONDS = 10
 
 def described(error):
     try:
+        # What isn't an Exception, such as SystemExit(0), often has a bare code or nothing for a
+        # message, so its repr is shown. The RuntimeError in front says that it's an error in the
+        # module, and not an exit or an interruption of this command.
         shown = error if isinstance(error, Exception) else RuntimeError(repr(error))
         text = f"{type(shown).__name__}: {shown}"
     except BaseException:
@@ -89,7 +92,9 @@ class Scanner:
 
 
 def run_exit_functions():
-    """This avoids `threading`, which the module may have patched or broken."""
+    """Runs them on another thread, so that the wait can end if one of them never returns.
+
+    This avoids `threading`, which the module may have patched or broken."""
     running = _thread.allocate_lock()
     running.acquire()
     _thread.start_new_thread(lambda: (atexit._run_exitfuncs(), running.release()), ())

@@ -1,8 +1,9 @@
 // Plays some of a history's lines as a new run would, to see whether a text differs after them.
 import ./comparison { Answers, Comparison }
 import ./history { Line }
+import ./old_module { Scanner }
 import ./ranking { Limit }
-import ./scanner
+import ./relay
 
 // An event or a `type` line of the user's history. `written` has no white space at either end.
 pub data Step { line_number: Int, written: Text, line: Line }
@@ -36,13 +37,13 @@ pub fn run(setup: Setup, steps: [Step]) -> Answers? {
 
   if not can_be_typed(setup.typed) { return none }
 
-  answers = scanner.with_process(() => play(setup, steps)) catch _ { return none }
+  answers = relay.with_process(() => play(setup, steps)) catch _ { return none }
   if answers.differ() { answers } else { none }
 }
 
 fn play(setup: Setup, steps: [Step]) -> Answers {
   claim if succeeds { result.typed == setup.typed }
-  claim before scanner.Scanner.new(loaded) { loaded == setup.source }
+  claim before Scanner.new(loaded) { loaded == setup.source }
   claim before Comparison.look_up(used, _) { used.limit == setup.limit and used.scope == :end }
 
   var comparison = Comparison.new(setup.limit, :end, setup.source)

@@ -4,6 +4,7 @@ import io
 import system
 import ./comparison { Comparison, Interrupted }
 import ./history
+import ./old_module { Scanner, python_failed }
 import ./options { Options }
 import ./playing {
   Stop, are_own_lines, has_difference, history_failed, is_difference, is_played_out, play_history,
@@ -11,7 +12,6 @@ import ./playing {
 import ./printing { differences_are_printed, is_example_printed, is_printed, print, show }
 import ./ranking { Limit }
 import ./report
-import ./scanner { Scanner, python_failed }
 import ./shrink
 import ./trial { Setup }
 

@@ -1,5 +1,7 @@
 // These call the real Python module.
+import glue
 import unicode
+import ./relay { with_process }
 
 fn normalized(text: Str) -> Text { with_process(() => Scanner.new(none).normalize(text)) }
 
