@@ -1,2 +1,2 @@
-# The older module only needs Python's standard library.
+# The old module only needs Python's standard library.
 # files: legacy/autocomplete.py

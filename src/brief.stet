@@ -7,7 +7,7 @@ pub data Group { first: Answers, repeats: List<Answers> = [] }
 // The group names the text, and its table has just that text's rows.
 pub spec fn Group.shows(self, answers: Answers) -> Bool {
   (@first == answers or @repeats.has(answers))
-    and identical(@first.from_scan, answers.from_scan)
+    and identical(@first.from_module, answers.from_module)
     and identical(@first.from_tree, answers.from_tree)
 }
 
@@ -24,7 +24,7 @@ pub spec fn times_named(groups: [Group], text: Str) -> Int {
 // scores would never be shown.
 fn is_repeat(longer: Answers, shorter: Answers) -> Bool {
   longer.typed.starts_with(shorter.typed)
-    and longer.from_scan == shorter.from_scan
+    and longer.from_module == shorter.from_module
     and longer.from_tree == shorter.from_tree
 }
 

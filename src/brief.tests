@@ -1,9 +1,9 @@
 import ./old_module { Row }
 
-fn scored(typed: Str, scan: Int = 13, tree: Int = 12) -> Answers {
+fn scored(typed: Str, module: Int = 13, tree: Int = 12) -> Answers {
   Answers {
     typed,
-    from_scan: [Row { id: "1", name: "Rent", score: scan }],
+    from_module: [Row { id: "1", name: "Rent", score: module }],
     from_tree: [Row { id: "1", name: "Rent", score: tree }],
   }
 }
@@ -23,7 +23,7 @@ test "a text goes under a shorter one that it starts with, by code points" {
 }
 
 test "a text keeps its own report if either side has another score" {
-  expect texts([scored("r"), each(scored("re", scan: 14), scored("re", tree: 11))])
+  expect texts([scored("r"), each(scored("re", module: 14), scored("re", tree: 11))])
     == [["r"], ["re"]]
 }
 
@@ -39,7 +39,7 @@ test "each text goes under its shortest start that has the same table" (
 ) {
   var found = List<Answers>()
   for at, typed in ["", "A", "a", "aa", "aab", "ab", "b", "ba"] {
-    if tables[at] is some((scan, tree)) { found.push(scored(typed, scan + 2, tree)) }
+    if tables[at] is some((module, tree)) { found.push(scored(typed, module + 2, tree)) }
   }
 
   var expected = Map<Text, List<Text>>()

@@ -1,8 +1,8 @@
-// Gives the older module and the prefix tree the same events, and finds where they disagree.
+// Gives the old module and the prefix tree the same events, and finds where they disagree.
 import glue
 import ./catalog { Catalog }
 import ./history { Event }
-import ./old_module { Row, Scanner, normalized_to, python_failed }
+import ./old_module { OldModule, Row, module_failed, normalized_to }
 import ./ranking { Limit }
 import ./replacement { given_name }
 import ./roster { Roster }
@@ -20,15 +20,15 @@ pub type Mode =
   | shrink  // Only the first, cut down to its cause. So a list of lookups ends at a difference.
 
 // What each side suggests for the same text.
-pub data Answers { typed: Text, from_scan: List<Row>, from_tree: List<Row> }
+pub data Answers { typed: Text, from_module: List<Row>, from_tree: List<Row> }
 
 pub fn Answers.differ(self) -> Bool {
-  claim result == not identical(@from_scan, @from_tree)  // The other claims rely on this meaning.
+  claim result == not identical(@from_module, @from_tree)  // The other claims rely on this meaning.
 
-  @from_scan != @from_tree
+  @from_module != @from_tree
 }
 
-// Python raised an exception partway through some prefixes, after these had been found to differ.
+// The old module failed partway through some texts, after these had been found to differ.
 pub data Interrupted { error: glue.LibraryError, differing: List<Answers> }
 
 pub type Comparison {
@@ -36,7 +36,7 @@ pub type Comparison {
   pub readonly scope: Scope,
   pub readonly mode: Mode,
   catalog: Catalog,
-  scanner: Scanner,
+  module: OldModule,
   roster: Roster = Roster.new(),
   // Every name and alias so far, as written and then normalized. Those that are gone stay here, as
   // a stale entry would be under one.
@@ -108,14 +108,14 @@ pub fn Comparison.new(
     result.limit == limit and result.scope == scope and result.mode == mode
   }
 
-  claim before Scanner.new(loaded) { loaded == source }
+  claim before OldModule.new(loaded) { loaded == source }
   claim if succeeds {
     result.catalog.entries.is_empty() and result.differences == 0
   }
 
-  claim fails == python_failed()
+  claim fails == module_failed()
 
-  Comparison { limit, scope, mode, catalog: Catalog.new(limit), scanner: Scanner.new(source) }
+  Comparison { limit, scope, mode, catalog: Catalog.new(limit), module: OldModule.new(source) }
 }
 
 pub fn Comparison.look_up(edit self, typed: Str) -> Answers {
@@ -125,18 +125,18 @@ pub fn Comparison.look_up(edit self, typed: Str) -> Answers {
       and replacement.is_answer(@catalog.entries, typed, @limit, result.from_tree)
   }
 
-  // The other list is Python's own answer to the same question.
+  // The other list is the module's own answer to the same question.
   claim if succeeds {
-    any Scanner.suggest(_, text, limit) returned rows {
-      text == typed and limit == @limit and rows == result.from_scan
+    any OldModule.suggest(_, text, limit) returned rows {
+      text == typed and limit == @limit and rows == result.from_module
     }
   }
 
   claim @has_state_of(old self)
-  claim fails == python_failed()
+  claim fails == module_failed()
 
-  from_tree = replacement.suggest(@catalog, typed, @scanner)
-  answers = Answers { typed, from_scan: @scanner.suggest(typed, @limit), from_tree }
+  from_tree = replacement.suggest(@catalog, typed, @module)
+  answers = Answers { typed, from_module: @module.suggest(typed, @limit), from_tree }
   @lookups += 1
   if answers.differ() { @differences += 1 }
   answers
@@ -150,22 +150,22 @@ pub fn Comparison.apply(edit self, event: Event) -> List<Answers> {
   }
 
   claim before Roster.apply(names, given, _) { given == event and identical(names, old @roster) }
-  claim before Scanner.apply(_, given) {
-    given == event and replacement.apply returned _ and not Scanner.apply called
+  claim before OldModule.apply(_, given) {
+    given == event and replacement.apply returned _ and not OldModule.apply called
   }
 
   claim if succeeds {
-    Scanner.apply returned _
+    OldModule.apply returned _
       and (any replacement.apply(entries, _, _) returned _ { identical(entries, @catalog) })
       and any Roster.apply(names, _, _) returned _ { identical(names, @roster) }
   }
 
-  claim before Comparison.look_up(_, _) { Scanner.apply returned _ }
-  claim python_failed() == (fails glue.LibraryError or fails Interrupted)
-  claim fails == (python_failed() or replacement.apply failed _)
+  claim before Comparison.look_up(_, _) { OldModule.apply returned _ }
+  claim module_failed() == (fails glue.LibraryError or fails Interrupted)
+  claim fails == (module_failed() or replacement.apply failed _)
 
   // An event that's refused changes nothing, on either side.
-  claim if replacement.apply failed _ { identical(self, old self) and Scanner.apply never called }
+  claim if replacement.apply failed _ { identical(self, old self) and OldModule.apply never called }
 
   // A name that's given is kept for good, whatever either side did with it.
   claim every name in old @names { @names.has(name) }
@@ -190,9 +190,9 @@ pub fn Comparison.apply(edit self, event: Event) -> List<Answers> {
   claim succeeds or fails Interrupted or Comparison.look_up never called
 
   keys_before = @keys_of(event)
-  replacement.apply(edit @catalog, event, @scanner)  // This goes first, since it may refuse.
-  @scanner.apply(event)
-  @roster.apply(event, @scanner)
+  replacement.apply(edit @catalog, event, @module)  // This goes first, since it may refuse.
+  @module.apply(event)
+  @roster.apply(event, @module)
   @events += 1
 
   keys_after = @keys_of(event)
@@ -212,7 +212,7 @@ pub fn Comparison.apply(edit self, event: Event) -> List<Answers> {
 // The last comparison, for when the history has ended. Returns the answers that differ.
 pub fn Comparison.finish(edit self) -> List<Answers> {
   claim @has_state_of(old self)
-  claim fails == python_failed()
+  claim fails == module_failed()
   claim if succeeds and not @is_stopped_by(result) {
     is_compared("")
       and (every name in @names { is_looked_up(name) })
@@ -245,7 +245,7 @@ fn Comparison.keys_of(self, event: Event) -> List<Text> {
 fn Comparison.compare(edit self, texts: [Str]) -> List<Answers> {
   proved require texts.all_distinct(text => text)
   claim @has_state_of(old self)
-  claim fails == python_failed()
+  claim fails == module_failed()
   claim if succeeds and not @is_stopped_by(result) {
     every text in texts { is_looked_up(text) }
   }

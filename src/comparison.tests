@@ -7,7 +7,8 @@ expect prefixes([]) == [""]
 expect prefixes(["ab", "a c", "", "ab"]) == ["", "a", "a c", "ab"]
 expect prefixes(["会議"]) == ["", "会", "会議"]
 
-// Both sides have "Ab" and "Cd". To make them disagree, a test then tells only Python something.
+// Both sides have "Ab" and "Cd". To make them disagree, a test then tells only the module
+// something.
 fn two_entries(scope: Scope, source: Text? = none) -> Comparison {
   var comparison = Comparison.new(2, scope, source)
   expect comparison.apply(:change("1", :add("Ab"))).is_empty()
@@ -20,10 +21,10 @@ fn typed(differing: [Answers]) -> List<Text> { differing.map(answers => answers.
 test "a different score is a difference, even in the same order" {
   relay.with_process(() => {
     var comparison = two_entries(:changed)
-    comparison.scanner.apply(:change("1", :pick))
+    comparison.module.apply(:change("1", :pick))
     differing = comparison.finish()
     expect typed(differing) == ["", "Ab", "a", "ab"] and comparison.differences == 4
-    expect differing[2].from_scan == [Row { id: "1", name: "Ab", score: 100 }]
+    expect differing[2].from_module == [Row { id: "1", name: "Ab", score: 100 }]
     expect differing[2].from_tree == [Row { id: "1", name: "Ab", score: 0 }]
   })
 }
@@ -32,7 +33,7 @@ test "the scope says how soon a difference in another entry is seen" {
   scope = each(Scope.all)
   relay.with_process(() => {
     var comparison = two_entries(scope)
-    comparison.scanner.apply(:change("1", :pick))
+    comparison.module.apply(:change("1", :pick))
     expected: List<Text> = match scope {
       :changed => [""]
       :everything => ["", "a", "ab"]
@@ -48,7 +49,7 @@ test "the scope says how soon a difference in another entry is seen" {
 test "what's left under a former name is found" {
   relay.with_process(() => {
     var comparison = two_entries(:changed)
-    comparison.scanner.apply(:change("1", :alias("Ab")))
+    comparison.module.apply(:change("1", :alias("Ab")))
     expect typed(comparison.apply(:change("1", :rename("Xy")))) == ["a", "ab"]
     expect typed(comparison.finish()) == ["Ab", "a", "ab"]
   })
@@ -99,7 +100,7 @@ test "a name is accepted up to 500 normalized code points, and one more reaches 
     }
 
     answers = comparison.look_up(name)
-    expect not answers.differ() and answers.from_scan.size == Int(extra.is_empty())
+    expect not answers.differ() and answers.from_module.size == Int(extra.is_empty())
   })
 }
 
@@ -147,7 +148,7 @@ fn play(edit comparison: Comparison, edit plain: Model, event: Event) {
 
   for (text, _) in model.spellings + model.other_spellings {
     rows = plain.suggest(text, comparison.limit)
-    expect comparison.look_up(text) == Answers { typed: text, from_scan: rows, from_tree: rows }
+    expect comparison.look_up(text) == Answers { typed: text, from_module: rows, from_tree: rows }
   }
 }
 
@@ -201,7 +202,7 @@ test "both sides round a score down to nothing, hidden or not" {
         play(edit comparison, edit plain, event)
       }
 
-      expect comparison.look_up("b").from_scan == [Row { id: "1", name: "b", score }]
+      expect comparison.look_up("b").from_module == [Row { id: "1", name: "b", score }]
     }
   })
 }
@@ -213,6 +214,6 @@ test "entries with the same name come in code point order of their ids, on both 
       expect comparison.apply(:change(id, :add("Plan"))) == []
     }
 
-    expect comparison.look_up("p").from_scan.map(row => row.id) == ["10", "9", "B", "a", "é"]
+    expect comparison.look_up("p").from_module.map(row => row.id) == ["10", "9", "B", "a", "é"]
   })
 }

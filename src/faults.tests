@@ -1,4 +1,4 @@
-// The source of the older module, with faults planted in it, and histories to try it on.
+// The source of the old module, with faults planted in it, and histories to try it on.
 import ./history
 import ./scanner { Python }
 import ./trial { Step }

@@ -1,17 +1,17 @@
 // suggest-check [--top N] [--compare SCOPE] [--module FILE] [--shrink] [--brief] [HISTORY]
 //
-// Plays a history to the older Python autocomplete and to the prefix tree that replaces it, and
+// Plays a history to the old Python module and to the prefix tree that replaces it, and
 // prints each text whose suggestions differ.
 import cli
 import io
-import ./old_module { Scanner }
+import ./old_module { OldModule }
 import ./options { Options }
 import ./relay
 import ./scanner { Python }
 import ./verdict { check_history, show_cause }
 
 // Each module that's loaded, for the run or for a trial, is the first in its Python process.
-claim before Scanner.new(_) inside relay.with_process { Scanner.new never called }
+claim before OldModule.new(_) inside relay.with_process { OldModule.new never called }
 
 fn main() -> u8 {
   // The history is checked once, with the options and the module that were given.

@@ -7,35 +7,35 @@ import ./relay { ask_relay }
 pub data Row { id: Text, name: Text, score: Int }
 
 // Stands for the loaded module, and one of its Autocomplete objects.
-pub unique type Scanner {}
+pub unique type OldModule {}
 
 // Loads the module with this source, or else the built-in one.
-pub fn Scanner.new(source: Text?) -> Scanner {
+pub fn OldModule.new(source: Text?) -> OldModule {
   _ = ask_relay(:load(source))
-  Scanner {}
+  OldModule {}
 }
 
 // The tree uses this too, since a copy in Stet would drift from Python's Unicode tables.
-pub fn Scanner.normalize(self, text: Str) -> Text {
+pub fn OldModule.normalize(self, text: Str) -> Text {
   :key(key) = ask_relay(:normalize(text)) else panic("scanner.py replies with a key")
   key
 }
 
-pub fn Scanner.apply(edit self, event: Event) { _ = ask_relay(:apply(event)) }
+pub fn OldModule.apply(edit self, event: Event) { _ = ask_relay(:apply(event)) }
 
-pub fn Scanner.suggest(self, typed: Str, limit: Int) -> List<Row> {
+pub fn OldModule.suggest(self, typed: Str, limit: Int) -> List<Row> {
   :rows(rows) = ask_relay(:suggest(typed, limit)) else panic("scanner.py replies with rows")
   rows
 }
 
-// The older module was asked to normalize the text, and this key was its answer.
+// The old module was asked to normalize the text, and this key was its answer.
 pub spec fn normalized_to(text: Str, key: Str) -> Bool {
-  any Scanner.normalize(_, asked) returned answer { asked == text and answer == key }
+  any OldModule.normalize(_, asked) returned answer { asked == text and answer == key }
 }
 
-pub spec fn python_failed() -> Bool {
-  (Scanner.normalize failed _)
-    or (Scanner.new failed _)
-    or (Scanner.apply failed _)
-    or (Scanner.suggest failed _)
+pub spec fn module_failed() -> Bool {
+  (OldModule.normalize failed _)
+    or (OldModule.new failed _)
+    or (OldModule.apply failed _)
+    or (OldModule.suggest failed _)
 }

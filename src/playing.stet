@@ -4,7 +4,7 @@ import glue
 import io
 import ./comparison { Answers, Comparison, Interrupted, Mode, has_no_text_twice }
 import ./history
-import ./old_module { python_failed }
+import ./old_module { module_failed }
 import ./printing { differences_are_printed, is_printed, show }
 import ./replacement
 import ./trial { Step }
@@ -29,8 +29,8 @@ pub fn play_history(edit comparison: Comparison, file: cli.File?, edit place: Te
   claim if succeeds and comparison.mode == :shrink { (result is none) == not has_difference() }
   claim if succeeds and result is none { is_played_out(comparison.mode) }
   claim comparison.mode == old comparison.mode
-  claim python_failed() == (fails glue.LibraryError or fails Interrupted)
-  claim fails == (python_failed() or history_failed())
+  claim module_failed() == (fails glue.LibraryError or fails Interrupted)
+  claim fails == (module_failed() or history_failed())
 
   var reader = io.reader_or_stdin(file?.path()), line_number = 0, played = List<Step>()
   while reader.read_line() is some(line) {
@@ -39,7 +39,7 @@ pub fn play_history(edit comparison: Comparison, file: cli.File?, edit place: Te
     invariant lines_are_parsed() and events_are_applied() and typing_is_answered(comparison.mode)
     invariant are_own_lines(played) and every step in played { step.line_number <= line_number }
     invariant not (comparison.mode == :shrink and has_difference())
-    invariant not python_failed() and not history_failed()
+    invariant not module_failed() and not history_failed()
 
     line_number += 1
     place = "line {line_number}"

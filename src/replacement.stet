@@ -3,12 +3,12 @@
 import glue
 import ./catalog { Catalog, Entry }
 import ./history { Change, Event, Problem, max_name_length }
-import ./old_module { Row, Scanner, normalized_to, python_failed }
+import ./old_module { OldModule, Row, module_failed, normalized_to }
 import ./ranking { Label, Suggestion }
 
 const pick_points = 100
 
-pub fn apply(edit catalog: Catalog, event: Event, scanner: Scanner) {
+pub fn apply(edit catalog: Catalog, event: Event, module: OldModule) {
   claim if fails { identical(catalog, old catalog) }
   claim catalog.limit() == (old catalog).limit()
 
@@ -25,8 +25,8 @@ pub fn apply(edit catalog: Catalog, event: Event, scanner: Scanner) {
     or fails Problem.id_in_use
     or fails Problem.unknown_id
     or fails Problem.name_too_long
-    or Scanner.normalize failed _
-  claim python_failed() == (fails glue.LibraryError)
+    or OldModule.normalize failed _
+  claim module_failed() == (fails glue.LibraryError)
 
   claim if succeeds and event is :change(id, change) {
     has_effect(id, change, (old catalog).entries.get(id), catalog.entries.get(id))
@@ -45,7 +45,7 @@ pub fn apply(edit catalog: Catalog, event: Event, scanner: Scanner) {
 
   match event {
     :age => catalog.age()
-    :change(id, change) => match changed(id, catalog.entries.get(id), change, scanner) {
+    :change(id, change) => match changed(id, catalog.entries.get(id), change, module) {
       some(entry) => catalog.put(entry)
       none => catalog.delete(id)
     }
@@ -60,7 +60,7 @@ pub spec fn given_name(event: Event) -> Str? {
 // The limit is the one in README.md, and is deliberately not taken from the code.
 spec fn gives_long_name(event: Event) -> Bool {
   given_name(event) is some(name)
-    and any Scanner.normalize(_, text) returned key { text == name and key.char_count() > 500 }
+    and any OldModule.normalize(_, text) returned key { text == name and key.char_count() > 500 }
 }
 
 // What a change does to its entry, and that it does nothing more. The numbers here and in
@@ -94,7 +94,7 @@ spec fn is_named(entry: Entry, id: Str, name: Str) -> Bool {
 // The only thing that changes is whether the normalized name is an alias.
 spec fn sets_alias(was: Entry, now: Entry, name: Str, is_alias: Bool) -> Bool {
   now == Entry { ..was, aliases: now.aliases }
-    and any Scanner.normalize(_, text) returned key {
+    and any OldModule.normalize(_, text) returned key {
       text == name and every alias: Text {
         now.aliases.has(alias) == if alias == key { is_alias } else { was.aliases.has(alias) }
       }
@@ -112,19 +112,19 @@ spec fn is_halved(before: Map<Text, Entry>, after: Map<Text, Entry>) -> Bool {
 }
 
 // Returns the entry as it is after the change, or none if it's gone.
-fn changed(id: Str, take before: Entry?, change: Change, scanner: Scanner) -> Entry? {
+fn changed(id: Str, take before: Entry?, change: Change, module: OldModule) -> Entry? {
   var entry = before else {
     :add(name) = change else fail Problem.unknown_id
-    return Entry { suggestion: Suggestion { score: 0, label: label(id, name, scanner) } }
+    return Entry { suggestion: Suggestion { score: 0, label: label(id, name, module) } }
   }
 
   match change {
     :add(_) => fail Problem.id_in_use
     :pick => entry.suggestion.score += pick_points
-    :rename(name) => entry.suggestion.label = label(id, name, scanner)
-    :alias(name) => entry.aliases.push_unique(checked_key(name, scanner))
+    :rename(name) => entry.suggestion.label = label(id, name, module)
+    :alias(name) => entry.aliases.push_unique(checked_key(name, module))
     :unalias(name) => {
-      key = scanner.normalize(name)
+      key = module.normalize(name)
       entry.aliases.retain(alias => alias != key)
     }
     :hide => entry.is_hidden = true
@@ -135,28 +135,28 @@ fn changed(id: Str, take before: Entry?, change: Change, scanner: Scanner) -> En
   entry
 }
 
-fn label(id: Str, name: Str, scanner: Scanner) -> Frozen<Label> {
-  Frozen.of(Label { id, name, key: checked_key(name, scanner) })
+fn label(id: Str, name: Str, module: OldModule) -> Frozen<Label> {
+  Frozen.of(Label { id, name, key: checked_key(name, module) })
 }
 
-fn checked_key(name: Str, scanner: Scanner) -> Text {
-  key = scanner.normalize(name)
+fn checked_key(name: Str, module: OldModule) -> Text {
+  key = module.normalize(name)
   if key.char_count() > max_name_length { fail Problem.name_too_long }
   key
 }
 
-pub fn suggest(catalog: Catalog, typed: Str, scanner: Scanner) -> List<Row> {
-  claim fails == python_failed()
+pub fn suggest(catalog: Catalog, typed: Str, module: OldModule) -> List<Row> {
+  claim fails == module_failed()
   claim if succeeds { is_answer(catalog.entries, typed, catalog.limit(), result) }
 
-  catalog.suggest(scanner.normalize(typed)).map(item => {
+  catalog.suggest(module.normalize(typed)).map(item => {
     Row { id: item.label.id, name: item.label.name, score: item.score }
   })
 }
 
-// The rows are the best for the typed text, as the older module normalizes it.
+// The rows are the best for the typed text, as the old module normalizes it.
 pub spec fn is_answer(entries: Map<Text, Entry>, typed: Str, limit: Int, rows: [Row]) -> Bool {
-  any Scanner.normalize(_, text) returned prefix {
+  any OldModule.normalize(_, text) returned prefix {
     text == typed and are_best(entries, prefix, limit, rows)
   }
 }

@@ -3,11 +3,11 @@ import ./relay { with_process }
 // Applies events that are written as in a history, with "; " between them.
 fn after(events: Str) -> Catalog {
   with_process(() => {
-    scanner = Scanner.new(none)
+    module = OldModule.new(none)
     var catalog = Catalog.new(2)
     for line in events.split(';') {
       :event(event) = history.parse_line(line) else panic("these tests only have events")
-      apply(edit catalog, event, scanner)
+      apply(edit catalog, event, module)
     }
 
     catalog
@@ -16,7 +16,7 @@ fn after(events: Str) -> Catalog {
 
 fn shown(events: Str, typed: Str) -> Text {
   catalog = after(events)
-  rows = with_process(() => suggest(catalog, typed, Scanner.new(none)))
+  rows = with_process(() => suggest(catalog, typed, OldModule.new(none)))
   rows.map(row => "{row.name}={row.score}").join(" ")
 }
 

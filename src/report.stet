@@ -30,11 +30,11 @@ fn quoted(typed: Str) -> Text { "\"{printf.replace_control_chars(typed)}\"" }
 
 fn side_by_side(found: Answers) -> Text {
   var rows: List<List<Text>> = [["", "", "old module", "score", "prefix tree", "score"]]
-  for at in 0..max(found.from_scan.size, found.from_tree.size) {
-    scan = found.from_scan.get(at)
+  for at in 0..max(found.from_module.size, found.from_tree.size) {
+    module = found.from_module.get(at)
     tree = found.from_tree.get(at)
-    mark = if scan == tree { " " } else { "!" }
-    rows.push([mark, "{at + 1}."] + cells(scan) + cells(tree))
+    mark = if module == tree { " " } else { "!" }
+    rows.push([mark, "{at + 1}."] + cells(module) + cells(tree))
   }
 
   unicode.format_table(rows, [:left, :right, :left, :right, :left, :right])

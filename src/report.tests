@@ -1,7 +1,7 @@
 fn row(id: Str, name: Str, score: Int) -> Row { Row { id, name, score } }
 
 fn agreed(typed: Str, rows: List<Row>) -> Answers {
-  Answers { typed, from_scan: rows, from_tree: rows }
+  Answers { typed, from_module: rows, from_tree: rows }
 }
 
 test "answers that agree are listed once" {
@@ -16,9 +16,9 @@ test "answers that agree are listed once" {
 }
 
 test "answers that differ are shown side by side, with their scores" {
-  from_scan = [row("r1", "Rent", 150), row("r2", "Review", 51), row("r3", "Recap", 0)]
+  from_module = [row("r1", "Rent", 150), row("r2", "Review", 51), row("r3", "Recap", 0)]
   from_tree = [row("r1", "Rent", 150), row("r2", "Review", 50)]
-  expect answers("end", Answers { typed: "re", from_scan, from_tree }) == """
+  expect answers("end", Answers { typed: "re", from_module, from_tree }) == """
     end: "re" differs
            old module   score  prefix tree  score
        1.  Rent [r1]      150  Rent [r1]      150
@@ -40,19 +40,20 @@ fn words_at(rows: [Row], at: Int) -> Text {
 }
 
 test "a difference shows every row of both sides, and marks just the ranks that differ" (
-  scan: FewRows,
+  module: FewRows,
   tree: FewRows,
 ) {
-  found = Answers { typed: "n", from_scan: rows_of(scan), from_tree: rows_of(tree) }
+  found = Answers { typed: "n", from_module: rows_of(module), from_tree: rows_of(tree) }
   text = answers("end", found)
   lines = text.lines().map(line => line.words().list().join(" "))
-  expect (lines[0] == "end: \"n\" differs") == (scan != tree)
-  if scan == tree { return }
+  expect (lines[0] == "end: \"n\" differs") == (module != tree)
+  if module == tree { return }
 
-  expect lines.size == 2 + max(scan.size, tree.size)
+  expect lines.size == 2 + max(module.size, tree.size)
   for at, line in lines[2..] {
-    mark = if scan.get(at) == tree.get(at) { "" } else { "! " }
-    expect line == "{mark}{at + 1}. {words_at(found.from_scan, at)} {words_at(found.from_tree, at)}"
+    mark = if module.get(at) == tree.get(at) { "" } else { "! " }
+    expect line
+      == "{mark}{at + 1}. {words_at(found.from_module, at)} {words_at(found.from_tree, at)}"
   }
 }
 
@@ -62,7 +63,7 @@ test "a history can't send escapes to the terminal" {
 }
 
 test "repeats are named on one more line, and quoted as in a heading" {
-  first = Answers { typed: "a", from_scan: [row("1", "A", 0)], from_tree: [] }
+  first = Answers { typed: "a", from_module: [row("1", "A", 0)], from_tree: [] }
   repeats = ["a\u{1b}", "a\", \"b", "aé"].map(typed => Answers { ..first, typed })
   expect group("end", Group { first }) == answers("end", first)
   expect group("end", Group { first, repeats })

@@ -1,7 +1,7 @@
 // The names that the history has given each entry, in their normalized form. They're worked out
 // from the events alone, so that a name is still compared when one side has lost it.
 import ./history { Change, Event }
-import ./old_module { Scanner, normalized_to, python_failed }
+import ./old_module { OldModule, module_failed, normalized_to }
 
 pub data Names { key: Text, aliases: Set<Text> = Set() }
 
@@ -22,8 +22,8 @@ pub fn Roster.keys_of(self, id: Str) -> List<Text> {
 }
 
 // A name is recorded even if its id is new here. Refusing a wrong id is left to the caller.
-pub fn Roster.apply(edit self, event: Event, scanner: Scanner) {
-  claim fails == python_failed()
+pub fn Roster.apply(edit self, event: Event, module: OldModule) {
+  claim fails == module_failed()
 
   // Each name that's given is recorded.
   claim if succeeds and event is :change(id, :add(name) | :rename(name)) {
@@ -41,10 +41,10 @@ pub fn Roster.apply(edit self, event: Event, scanner: Scanner) {
   :change(id, change) = event else return
   edit names = @entries.get_or_insert(id, Names { key: "" })
   match change {
-    :add(name) => names = Names { key: scanner.normalize(name) }
-    :rename(name) => names.key = scanner.normalize(name)
-    :alias(name) => names.aliases.add(scanner.normalize(name))
-    :unalias(name) => names.aliases.swap_remove(scanner.normalize(name))
+    :add(name) => names = Names { key: module.normalize(name) }
+    :rename(name) => names.key = module.normalize(name)
+    :alias(name) => names.aliases.add(module.normalize(name))
+    :unalias(name) => names.aliases.swap_remove(module.normalize(name))
     :delete => _ = @entries.swap_remove(id)
     :pick | :hide | :show => {}
   }

@@ -4,13 +4,13 @@ import ./relay { with_process }
 // The keys of entry 1 after the changes. Entry 2 has to be left alone.
 fn keys_after(changes: [Change]) -> Text {
   with_process(() => {
-    scanner = Scanner.new(none)
+    module = OldModule.new(none)
     var roster = Roster.new()
-    roster.apply(:change("1", :add("Apple")), scanner)
-    roster.apply(:change("2", :add("Other")), scanner)
-    for change in changes { roster.apply(:change("1", change), scanner) }
+    roster.apply(:change("1", :add("Apple")), module)
+    roster.apply(:change("2", :add("Other")), module)
+    for change in changes { roster.apply(:change("1", change), module) }
 
-    roster.apply(:age, scanner)
+    roster.apply(:age, module)
     expect roster.keys_of("2") == ["other"]
     roster.keys_of("1").sorted().join(" ")
   })

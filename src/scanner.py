@@ -1,4 +1,4 @@
-"""Passes the requests of scanner.stet on to the older module, and decides nothing itself."""
+"""Passes the requests of old_module.stet on to the old module, and decides nothing itself."""
 
 import _thread
 import atexit
@@ -51,18 +51,19 @@ def load(source):
     return module
 
 
-class Scanner:
+class OldModule:
     def answer(self, request):
         match request:
             case Request.normalize(text):
                 return Reply.key(checked_text(self.module.normalize(text)))
             case Request.suggest(typed, limit):
-                return Reply.rows([checked_row(entry) for entry in self.old.suggest(typed, limit)])
+                entries = self.autocomplete.suggest(typed, limit)
+                return Reply.rows([checked_row(entry) for entry in entries])
             case Request.apply(event):
                 self.apply(event)
             case Request.load(source):
                 self.module = load(source)
-                self.old = self.module.Autocomplete()
+                self.autocomplete = self.module.Autocomplete()
             case _:
                 raise NotImplementedError(request)
         return Reply.done
@@ -70,23 +71,23 @@ class Scanner:
     def apply(self, event):
         match event:
             case Event.age:
-                self.old.age()
+                self.autocomplete.age()
             case Event.change(id, Change.add(name)):
-                self.old.add(id, name)
+                self.autocomplete.add(id, name)
             case Event.change(id, Change.pick):
-                self.old.pick(id)
+                self.autocomplete.pick(id)
             case Event.change(id, Change.rename(name)):
-                self.old.rename(id, name)
+                self.autocomplete.rename(id, name)
             case Event.change(id, Change.alias(name)):
-                self.old.alias(id, name)
+                self.autocomplete.alias(id, name)
             case Event.change(id, Change.unalias(name)):
-                self.old.unalias(id, name)
+                self.autocomplete.unalias(id, name)
             case Event.change(id, Change.hide):
-                self.old.hide(id)
+                self.autocomplete.hide(id)
             case Event.change(id, Change.show):
-                self.old.show(id)
+                self.autocomplete.show(id)
             case Event.change(id, Change.delete):
-                self.old.delete(id)
+                self.autocomplete.delete(id)
             case _:
                 raise NotImplementedError(event)
 
@@ -102,10 +103,10 @@ def run_exit_functions():
 
 
 def serve(request, trade):
-    scanner = Scanner()
+    old_module = OldModule()
     while request is not Request.exit:
         try:
-            reply = scanner.answer(request)
+            reply = old_module.answer(request)
         except BaseException as error:
             reply = Reply.failed(described(error))
         request = trade(reply)

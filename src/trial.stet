@@ -1,7 +1,7 @@
 // Plays some of a history's lines as a new run would, to see whether a text differs after them.
 import ./comparison { Answers, Comparison }
 import ./history { Line }
-import ./old_module { Scanner }
+import ./old_module { OldModule }
 import ./ranking { Limit }
 import ./relay
 
@@ -43,7 +43,7 @@ pub fn run(setup: Setup, steps: [Step]) -> Answers? {
 
 fn play(setup: Setup, steps: [Step]) -> Answers {
   claim if succeeds { result.typed == setup.typed }
-  claim before Scanner.new(loaded) { loaded == setup.source }
+  claim before OldModule.new(loaded) { loaded == setup.source }
   claim before Comparison.look_up(used, _) { used.limit == setup.limit and used.scope == :end }
 
   var comparison = Comparison.new(setup.limit, :end, setup.source)

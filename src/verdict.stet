@@ -4,7 +4,7 @@ import io
 import system
 import ./comparison { Comparison, Interrupted }
 import ./history
-import ./old_module { Scanner, python_failed }
+import ./old_module { OldModule, module_failed }
 import ./options { Options }
 import ./playing {
   Stop, are_own_lines, has_difference, history_failed, is_difference, is_played_out, play_history,
@@ -20,7 +20,7 @@ pub type Ending = exit(code: u8) | stopped(Stop)
 pub fn check_history(options: Options, source: Text?) -> Ending {
   // One comparison, set up as the options say, gets the whole history.
   claim Comparison.new.calls.size <= 1
-  claim before Scanner.new(loaded) { loaded == source }
+  claim before OldModule.new(loaded) { loaded == source }
   claim before Comparison.look_up(used, _) { follows(options, used) }
   claim before Comparison.apply(used, _) { follows(options, used) }
 
@@ -101,5 +101,5 @@ spec fn follows(options: Options, comparison: Comparison) -> Bool {
 }
 
 spec fn promised_exit_code() -> Int {
-  if python_failed() { 3 } else if history_failed() { 2 } else if has_difference() { 1 } else { 0 }
+  if module_failed() { 3 } else if history_failed() { 2 } else if has_difference() { 1 } else { 0 }
 }

@@ -10,7 +10,7 @@ from types import SimpleNamespace
 
 SYLLABLES = ["re", "Re", "ré", "port", "a", "an", "ß", "ss", "Я", "会", "1", "'s", " ", "-"]
 VERBS = ["pick"] * 8 + ["rename", "alias", "unalias", "hide", "show", "delete"]
-# What normalizing does to the syllables, written out so as not to rely on the older module.
+# What normalizing does to the syllables, written out so as not to rely on the old module.
 FOLDED = str.maketrans({"R": "r", "é": "e", "ß": "ss", "Я": "я", "'": "", "-": " ", "?": " "})
 
 
