@@ -2,7 +2,7 @@
 import cli
 import glue
 import io
-import ./comparison { Answers, Comparison, Interrupted, Mode, has_no_text_twice }
+import ./comparison { Answers, Comparison, Interrupted, Mode }
 import ./history
 import ./old_module { module_failed }
 import ./printing { differences_are_printed, is_printed, show }
@@ -16,26 +16,23 @@ pub data Stop { place: Text, answers: Answers, played: List<Step> }
 pub fn play_history(edit comparison: Comparison, file: cli.File?, edit place: Text) -> Stop? {
   proved require comparison.differences == 0
   claim if succeeds { has_difference() == (comparison.differences != 0) }
-  claim if fails Interrupted(stop) { has_no_text_twice(stop.differing) }
-  claim if fails Interrupted(stop) {
-    differences_are_printed(comparison.mode, except: stop.differing)
-  } else if succeeds and result is some(first) {
+  claim if succeeds and result is some(first) {
     comparison.mode == :shrink and is_difference(first.answers)
   } else {
-    differences_are_printed(comparison.mode, except: [])
+    differences_are_printed(comparison.mode)
   }
 
   claim if succeeds and result is some(first) { are_own_lines(first.played) }
   claim if succeeds and comparison.mode == :shrink { (result is none) == not has_difference() }
   claim if succeeds and result is none { is_played_out(comparison.mode) }
   claim comparison.mode == old comparison.mode
-  claim module_failed() == (fails glue.LibraryError or fails Interrupted)
+  claim module_failed() == (fails glue.LibraryError)
   claim fails == (module_failed() or history_failed())
 
   var reader = io.reader_or_stdin(file?.path()), line_number = 0, played = List<Step>()
   while reader.read_line() is some(line) {
     invariant comparison.differences >= 0 and has_difference() == (comparison.differences > 0)
-    invariant differences_are_printed(comparison.mode, except: [])
+    invariant differences_are_printed(comparison.mode)
     invariant lines_are_parsed() and events_are_applied() and typing_is_answered(comparison.mode)
     invariant are_own_lines(played) and every step in played { step.line_number <= line_number }
     invariant not (comparison.mode == :shrink and has_difference())
@@ -56,31 +53,39 @@ pub fn play_history(edit comparison: Comparison, file: cli.File?, edit place: Te
   }
 
   place = "end"
-  difference = show_or_stop(comparison.mode, place, comparison.finish())
+  difference = play(edit comparison, none, place)
   if difference is some(answers) { return Stop { place, answers, played } }
   none  // There was no difference to stop at.
 }
 
-fn play(edit comparison: Comparison, line: history.Line, place: Str) -> Answers? {
-  claim if succeeds and line is :event(given) { Comparison.apply(event: given) returned _ }
-  claim if succeeds and line is :typed(text) { is_answered(text, comparison.mode) }
-
-  found: List<Answers> = match line {
-    :event(event) => comparison.apply(event)
-    :typed(text) => [comparison.look_up(text)]
-    :blank => []
+// Plays a line, or with none the end of the history, and shows what that finds. With `--shrink` it
+// shows nothing, and returns the difference to stop at, if there is one.
+fn play(edit comparison: Comparison, line: history.Line?, place: Str) -> Answers? {
+  claim if succeeds and line is some(:event(given)) { Comparison.apply(event: given) returned _ }
+  claim if succeeds and line is some(:typed(text)) { is_answered(text, comparison.mode) }
+  claim if succeeds {
+    comparison.differences >= old comparison.differences
+      and has_difference() == (comparison.differences > old comparison.differences)
   }
 
-  show_or_stop(comparison.mode, place, found)
+  found = answers_to(edit comparison, line) catch Interrupted(interrupted) {
+    show(place, interrupted.differing, comparison.mode)
+    fail interrupted.error
+  }
+
+  if comparison.mode == :shrink { return found.first_where(answers => answers.differ()) }
+  show(place, found, comparison.mode)
+  none
 }
 
-// With `--shrink`, this prints nothing, and returns the difference to stop at, if there is one.
-fn show_or_stop(mode: Mode, place: Str, found: [Answers]) -> Answers? {
-  proved require has_no_text_twice(found)
-
-  if mode == :shrink { return found.first_where(answers => answers.differ()) }
-  show(place, found, mode)
-  none
+// A `type` line has its answers shown even if they agree. Anything else only has those that differ.
+fn answers_to(edit comparison: Comparison, line: history.Line?) -> List<Answers> {
+  match line {
+    some(:event(event)) => comparison.apply(event)
+    some(:typed(text)) => [comparison.look_up(text)]
+    some(:blank) => []
+    none => comparison.finish()
+  }
 }
 
 pub spec fn has_difference() -> Bool {

@@ -34,10 +34,10 @@ fn show_groups(place: Str, groups: [brief.Group]) {
   for group in groups { print(report.group(place, group)) }
 }
 
-// Each lookup that differed has been printed since, apart from the listed ones.
-pub spec fn differences_are_printed(mode: Mode, except: [Answers]) -> Bool {
+// Each lookup that differed has been printed since.
+pub spec fn differences_are_printed(mode: Mode) -> Bool {
   after Comparison.look_up(_, _) returned answers {
-    not answers.differ() or except.has(answers) or is_shown(answers, mode)
+    not answers.differ() or is_shown(answers, mode)
   }
 }
 

@@ -2,7 +2,7 @@
 import glue
 import io
 import system
-import ./comparison { Comparison, Interrupted }
+import ./comparison { Comparison }
 import ./history
 import ./old_module { OldModule, module_failed }
 import ./options { Options }
@@ -41,7 +41,7 @@ pub fn check_history(options: Options, source: Text?) -> Ending {
   }
 
   // Otherwise each lookup that differs is printed, however the run ends.
-  claim if result is :exit(_) { differences_are_printed(options.mode(), except: []) }
+  claim if result is :exit(_) { differences_are_printed(options.mode()) }
   claim if result is :exit(1) { has_difference() and not options.shrink }
 
   // There's only a verdict if the whole history was played, and then everything was compared.
@@ -59,10 +59,6 @@ pub fn check_history(options: Options, source: Text?) -> Ending {
       io.Error(reason) => io.report(2, "suggest-check: {reason}")
       history.Problem(problem) => io.report(2, "suggest-check: {at}: {problem.message}")
       glue.LibraryError(error) => report_module_failure(place, error)
-      Interrupted(stop) => {
-        show(place, stop.differing, options.mode())
-        report_module_failure(place, stop.error)
-      }
     })
   }
 
