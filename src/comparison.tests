@@ -2,6 +2,7 @@ import ./faults
 import ./history { Change, Problem }
 import ./model { Model }
 import ./relay
+import ./scanner
 
 expect prefixes([]) == [""]
 expect prefixes(["ab", "a c", "", "ab"]) == ["", "a", "a c", "ab"]
@@ -110,7 +111,7 @@ const names: List<Text> = model.spellings.map(((written, _)) => written)
 type NameIndex = Int where 0 <= it < 12
 type Id = Int where 1 <= it <= 5
 
-type Step =
+type Action =
   | age
   | pick(Id)
   | rename(Id, NameIndex)
@@ -124,7 +125,7 @@ type Step =
 
 type Small = Int where 1 <= it <= 3
 
-fn Step.events(self) -> List<Event> {
+fn Action.events(self) -> List<Event> {
   match self {
     :age => [:age]
     :pick(id) => [:change("{id}", :pick)]
@@ -155,7 +156,7 @@ fn play(edit comparison: Comparison, edit plain: Model, event: Event) {
 test "after every event, the two sides agree on every prefix, and with a plain model" (
   limit: Small,
   first_names: [NameIndex; 5],
-  steps: [Step; 32],
+  actions: [Action; 32],
 ) {
   set_time_limit(120s)
   relay.with_process(() => {
@@ -164,25 +165,25 @@ test "after every event, the two sides agree on every prefix, and with a plain m
       play(edit comparison, edit plain, :change("{at + 1}", :add(names[name])))
     }
 
-    for step in steps {
-      for event in step.events() { play(edit comparison, edit plain, event) }
+    for action in actions {
+      for event in action.events() { play(edit comparison, edit plain, event) }
     }
   })
 }
 
 test "the end has each prefix, written name and later word once, and nothing else" (
   scope: Scope,
-  steps: [Step; 16],
+  actions: [Action; 16],
 ) {
   relay.with_process(() => {
     var comparison = Comparison.new(2, scope), plain = Model.new()
-    for step in [Step.add(1, 0), :add(2, 0)] + steps[..] {
-      for event in step.events() { play(edit comparison, edit plain, event) }
+    for action in [Action.add(1, 0), :add(2, 0)] + actions[..] {
+      for event in action.events() { play(edit comparison, edit plain, event) }
     }
 
     earlier = comparison.lookups
     expect comparison.finish() == []
-    asked = faults.looked_up()[earlier..]
+    asked = scanner.looked_up()[earlier..]
     expect asked == plain.final_texts() and comparison.lookups == earlier + asked.size
   })
 }

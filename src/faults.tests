@@ -1,7 +1,4 @@
-// The source of the old module, with faults planted in it, and histories to try it on.
-import ./history
-import ./scanner { Python }
-import ./trial { Step }
+// The source of the old module, with faults planted in it.
 
 const original: [u8] = embed "../legacy/autocomplete.py"
 
@@ -16,7 +13,9 @@ pub fn patched(edits: [(Str, Str)]) -> Text {
   source
 }
 
-pub fn rounds_up() -> Text { patched([("score //= 2", "score = (entry.score + 1) // 2")]) }
+fn ages_to(score: Str) -> Text { patched([("score //= 2", "score = {score}")]) }
+
+pub fn rounds_up() -> Text { ages_to("(entry.score + 1) // 2") }
 
 // A renamed entry is still found by its first name.
 pub fn keeps_old_key() -> Text { patched([("entry.key = normalize(name)", "pass")]) }
@@ -74,19 +73,92 @@ pub fn is_erratic() -> Text {
     """
 }
 
-// Each text that a module has been asked to suggest for, in this test.
-pub fn looked_up() -> List<Text> {
-  Python.serve_trade.calls.filter_map(call => {
-    if call.args.answer is :suggest(typed, _) { typed } else { none }
-  })
+// It suggests nothing the first time that it's asked, and is right after that.
+pub fn gives_nothing_once() -> Text { first_answers("[]") }
+
+// It suggests an entry that nobody added the first time that it's asked, and is right after that.
+pub fn makes_up_entry_once() -> Text { first_answers("[Entry('0', 'A')]") }
+
+fn first_answers(entries: Str) -> Text {
+  patched([
+    ("self.entries = \{}", "self.entries, self.is_first = dict(), True"),
+    (
+      "matches = []",
+      "if self.is_first: self.is_first = False; return {entries}\n        matches = []",
+    ),
+  ])
 }
 
-// The lines are written as in a history, with "; " between them.
-pub fn steps_of(lines: Str) -> List<Step> {
-  var steps = List<Step>()
-  for at, written in lines.split_text("; ") {
-    steps.push(Step { line_number: at + 1, written, line: history.parse_line(written) })
-  }
+// An entry that nobody added matches every text. Its name may have Python's escapes.
+pub fn makes_up_entry(name: Str) -> Text {
+  patched([("matches = []", "matches = [Entry('0', '{name}')]")])
+}
 
-  steps
+// An id stays hidden after it's deleted, in this mapping of the Python process.
+pub fn hides_ids_in(store: Str) -> Text {
+  patched([
+    ("import heapq", "import builtins, heapq, os, sys"),
+    ("self.entries[id].hidden = True", "{store}['hid' + id] = 'yes'"),
+    ("if entry.hidden:", "if 'hid' + entry.id in {store}:"),
+  ])
+}
+
+// Unlike the built-in module, it normalizes "ł" to "l".
+pub fn rounds_up_and_folds_polish_l() -> Text {
+  rounds_up().replace("casefold()", `casefold().replace("ł", "l")`)
+}
+
+// These four round up too, and each uses or changes a library.
+
+pub fn rounds_up_by_decimal() -> Text {
+  "import math, numbers\nfrom decimal import Decimal\n" + ages_to(
+    "math.ceil(half) if isinstance(half := Decimal(entry.score) / 2, numbers.Number) else 0"
+  )
+}
+
+pub fn rounds_up_and_wraps_output() -> Text {
+  "import io, sys\nsys.stdout = io.TextIOWrapper(sys.stdout.buffer, encoding='utf-8')\n"
+    + rounds_up()
+}
+
+// Each time that it's loaded in one process, it adds one more before it halves.
+pub fn rounds_up_by_patching_counter() -> Text {
+  patch = """
+    import collections
+    plain = collections.Counter.__missing__
+    collections.Counter.__missing__ = lambda self, key: plain(self, key) + 1
+
+    """
+  patch + ages_to("(entry.score + collections.Counter()[0]) // 2")
+}
+
+pub fn rounds_up_after_hide() -> Text {
+  patched([
+    ("import heapq", "import heapq\nfrom decimal import *"),
+    ("hidden = True", "hidden = True; getcontext().rounding = ROUND_UP"),
+    ("score //= 2", "score = int((Decimal(entry.score) / 2).to_integral_value())"),
+  ])
+}
+
+// The rest raise an exception.
+
+pub fn fails_to_normalize() -> Text {
+  patched([("folded = ", "raise KeyError(text)\n    folded = ")])
+}
+
+// It suggests nothing for the empty text, and raises KeyError for any other.
+pub fn fails_unless_empty() -> Text {
+  patched([("matches = []", "if prefix: raise KeyError(prefix)\n        return []")])
+}
+
+pub fn rounds_up_and_lacks_show() -> Text { rounds_up() + "del Autocomplete.show" }
+
+pub fn rounds_up_and_fails_on(typed: Str, exception: Str = "AssertionError") -> Text {
+  rounds_up().replace("prefix = ", "if typed == '{typed}': raise {exception}\n        prefix = ")
+}
+
+// Asking its exception for a message raises another.
+pub fn rounds_up_and_fails_badly_on(typed: Str) -> Text {
+  "class NoIndex(Exception):\n    def __str__(self): return self.text\n"
+    + rounds_up_and_fails_on(typed, "NoIndex()")
 }

@@ -95,9 +95,7 @@ test "the end compares names that are gone, but not one that only unalias gave" 
 }
 
 test "a difference in typed text alone fails the run" {
-  // Only the module's first answer is empty.
-  source =
-    faults.patched([("matches = []", "matches = []; limit *= 'seen' in vars(self); self.seen = 1")])
+  source = faults.gives_nothing_once()
   expect run_module(source, "add 1 A\ntype a\n", ["--compare", "end"]) == 1
   expect Stdout.out == """
     line 2: "a" differs
@@ -169,14 +167,14 @@ test "a wrong option is refused" {
 }
 
 test "an exception in Python isn't taken for agreement" {
-  source = faults.patched([("folded = ", "raise KeyError(text)\n    folded = ")])
+  source = faults.fails_to_normalize()
   expect run_module(source, "add 1 A\n") == 3 and Stdout.out == ""
   expect Log.lines == [`suggest-check: line 1: the old module failed: "KeyError: 'A'"`]
 }
 
 test "a difference that's found just before an exception in Python is still shown" {
   (scope, place) = each(("changed", "line 1"), ("end", "end"))
-  source = faults.patched([("matches = []", "return \{'': []}[prefix]")])
+  source = faults.fails_unless_empty()
   expect run_module(source, "add 1 A\n", ["--compare", scope]) == 3
   expect Log.lines == ["suggest-check: {place}: the old module failed: \"KeyError: 'a'\""]
   expect Stdout.out == """
@@ -193,8 +191,7 @@ fn run_module(source: [u8], history: [u8], options: List<Text> = []) -> u8 {
 }
 
 test "a module of my own takes the built-in one's place, and both sides normalize by it" {
-  source =
-    each("", "\u{feff}") + faults.rounds_up().replace("casefold()", `casefold().replace("ł", "l")`)
+  source = each("", "\u{feff}") + faults.rounds_up_and_folds_polish_l()
   history = "add 1 Łódź\npick 1\ntype lo\nage\nage\nage\ntype lo\ndelete 1\n"
   expect run_module(source, history, ["--compare", "end"]) == 1
   expect Stdout.out == """
@@ -324,22 +321,19 @@ test "with no difference, --shrink prints just the summary" {
 test "--shrink reports an error that comes before any difference" {
   (line, code) = each(("pick 2", 2), ("show 1", 3))
   history = "add 1 A\ntype a\n{line}\npick 1\nage\nage\nage\n"
-  expect run_module(faults.rounds_up() + "del Autocomplete.show", history, ["--shrink"]) == code
+  expect run_module(faults.rounds_up_and_lacks_show(), history, ["--shrink"]) == code
   expect Stdout.out == "" and Log.lines[0].starts_with("suggest-check: line 3: ")
 }
 
 test "--shrink makes no lookup after the first that differs" {
-  source = faults.patched([("matches = []", "assert typed == ''; return []")])
+  source = faults.fails_unless_empty()
   expect run_module(source, "add 1 A\n", ["--shrink", "--compare", each(Scope.all).name]) == 1
   expect Stdout.out.starts_with("add 1 A\ntype\n# line 2: ") and Log.lines == []
-  expect faults.looked_up().all(typed => typed == "")
+  expect scanner.looked_up().all(typed => typed == "")
 }
 
 test "the type line that differs isn't played twice in a trial" {
-  // Only the module's first answer is wrong.
-  source = faults.patched([
-    ("matches = []", "matches = [] if 'seen' in vars(self) else [Entry('0', 'A')]; self.seen = 1"),
-  ])
+  source = faults.makes_up_entry_once()
   expect run_module(source, "type a\n", ["--shrink"]) == 1
   expect Stdout.out.starts_with("type a\n# line 1: \"a\" differs\n")
 }
@@ -351,8 +345,8 @@ test "a kept line loses only what a run would ignore" {
 }
 
 test "whatever name the module makes up, its report stays in comments" {
-  made_up = `matches = [Entry('0', 'a\nb\rc\vd\fe\x85f\u2028g\u2029h')]`
-  expect run_module(faults.patched([("matches = []", made_up)]), "", ["--shrink"]) == 1
+  source = faults.makes_up_entry(`a\nb\rc\vd\fe\x85f\u2028g\u2029h`)
+  expect run_module(source, "", ["--shrink"]) == 1
   for line in Stdout.out.lines()[1..] { expect history.parse_line(line) == :blank }
 }
 
@@ -396,41 +390,24 @@ fn uncut(history: Str) -> Text {
 }
 
 test "--shrink is right about a module that uses decimal, wraps its output or patches a library" {
-  (start, halved) = each(
-    (
-      "import math, numbers\nfrom decimal import Decimal",
-      "math.ceil(half) if isinstance(half := Decimal(entry.score) / 2, numbers.Number) else 0",
-    ),
-    (
-      "import io, sys\nsys.stdout = io.TextIOWrapper(sys.stdout.buffer, encoding='utf-8')",
-      "(entry.score + 1) // 2",
-    ),
-    (
-      "import collections\nplain = collections.Counter.__missing__\n"
-        + "collections.Counter.__missing__ = lambda self, key: plain(self, key) + 1",
-      "(entry.score + collections.Counter()[0]) // 2",
-    ),
+  source = each(
+    faults.rounds_up_by_decimal(),
+    faults.rounds_up_and_wraps_output(),
+    faults.rounds_up_by_patching_counter(),
   )
-  source = "{start}\n" + faults.patched([("score //= 2", "score = {halved}")])
   expect run_module(source, rent, ["--shrink"]) == 1 and Log.lines == []
   expect Stdout.out == uncut(rent)
 }
 
 test "--shrink keeps the line that changes how a library rounds" {
-  source = faults.patched([
-    ("import heapq", "import heapq\nfrom decimal import *"),
-    ("hidden = True", "hidden = True; getcontext().rounding = ROUND_UP"),
-    ("score //= 2", "score = int((Decimal(entry.score) / 2).to_integral_value())"),
-  ])
+  source = faults.rounds_up_after_hide()
   history = "add 1 Rent\nadd 2 Bus\nhide 2\npick 1\nage\nage\nage\n"
   expect run_module(source, history, ["--shrink"]) == 1 and Log.lines == []
   expect Stdout.out == uncut(history)
 }
 
 test "an exception whose own message is faulty stops the run as any other does" {
-  source = "class NoIndex(Exception):\n    def __str__(self): return self.text\n"
-    + faults.rounds_up()
-      .replace("prefix = ", "if typed == 'rent': raise NoIndex()\n        prefix = ")
+  source = faults.rounds_up_and_fails_badly_on("rent")
   expect run_module(source, rent, ["--compare", "end"]) == 3
   expect Log.lines
     == [`suggest-check: end: the old module failed: "NoIndex, whose own message is faulty"`]
@@ -563,7 +540,7 @@ test "--brief prints what was found before a mistake" {
 }
 
 test "--brief prints what was found before an exception at the same place" {
-  source = faults.rounds_up().replace("matches = []", "matches = []; assert prefix != 'ren'")
+  source = faults.rounds_up_and_fails_on("ren")
   expect run_module(source, rent, ["--brief", "--compare", "end"]) == 3
   expect Log.lines[0].starts_with("suggest-check: end: the old module failed")
   expect Stdout.out == """

@@ -1,4 +1,5 @@
-import ./faults { steps_of }
+import ./faults
+import ./trial { steps_of }
 
 fn kept(source: Text, lines: Str) -> Text? {
   example = try cut_down(Setup { source, limit: 1, typed: "" }, steps_of(lines))
@@ -14,7 +15,7 @@ expect kept(faults.rounds_up(), "add 2 B; add 1 A; age; pick 1; type a; age; hid
 expect kept(faults.remembers_answers(), "add 1 A; type a; type; hide 1") == "add 1 A; type; hide 1"
 
 // If a module is wrong from the start, no line is needed.
-expect kept(faults.patched([("matches = []", "matches = [Entry('0', 'A')]")]), "add 1 B; age") == ""
+expect kept(faults.makes_up_entry("A"), "add 1 B; age") == ""
 
 test "an entry's events end at its delete" {
   steps = steps_of("add 1 A; add 2 B; pick 1; age; delete 1; add 1 C; type 1; pick 1")

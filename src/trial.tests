@@ -1,4 +1,14 @@
-import ./faults { steps_of }
+import ./faults
+
+// The lines are written as in a history, with "; " between them.
+pub fn steps_of(lines: Str) -> List<Step> {
+  var steps = List<Step>()
+  for at, written in lines.split_text("; ") {
+    steps.push(Step { line_number: at + 1, written, line: history.parse_line(written) })
+  }
+
+  steps
+}
 
 fn shows(source: Text?, lines: Str, typed: Str = "") -> Bool {
   run(Setup { source, limit: 5, typed }, steps_of(lines)) is not none
@@ -15,7 +25,7 @@ test "a trial shows a difference only on its last line" {
 
 test "a trial with a refused line, or whose module fails, shows nothing" {
   expect not shows(faults.rounds_up(), "{rounding}; {each("pick 2", "add 1 B")}")
-  expect not shows(faults.rounds_up() + "del Autocomplete.show", "{rounding}; show 1")
+  expect not shows(faults.rounds_up_and_lacks_show(), "{rounding}; show 1")
   expect not shows("", rounding)
 }
 
@@ -26,11 +36,7 @@ test "no trial shows a text that a line can't hold" {
 test "a trial doesn't see what an earlier one left in Python" {
   store =
     each("globals()", "vars(builtins)", "vars(sys)", "vars(heapq)", "sys.modules", "os.environ")
-  source = faults.patched([
-    ("import heapq", "import builtins, heapq, os, sys"),
-    ("self.entries[id].hidden = True", "{store}['hid' + id] = 'yes'"),
-    ("if entry.hidden:", "if 'hid' + entry.id in {store}:"),
-  ])
+  source = faults.hides_ids_in(store)
   expect shows(source, "add 1 A; hide 1; delete 1; add 1 A")
   expect not shows(source, "add 1 A")
 }
