@@ -1,13 +1,11 @@
 #!/usr/bin/env python3
 """Checks `--brief` on long histories, against the same run's full output, folded here."""
 
-import os
 import random
 import re
-import subprocess
-from pathlib import Path
 
-SOURCE = (Path(__file__).parent / "../legacy/autocomplete.py").read_text("utf-8")
+from helpers import ROUNDS_UP, planted, run
+
 # In code point order the last two come as they're written, and in UTF-16's they don't.
 SYLLABLES = ["re", "Re", "ré", "nt", "a", " ", "Я", "\ufa0e", "𠀀"]
 
@@ -26,11 +24,6 @@ def history(entries, changes):
         if done % (changes // 5) == 0:
             lines.append("age")
     return lines
-
-
-def run(lines, *options):
-    command = [os.environ["PROGRAM"], "--module", "live.py", *options]
-    return subprocess.run(command, input="\n".join(lines), capture_output=True, encoding="utf-8")
 
 
 def folded(output):
@@ -54,14 +47,15 @@ def folded(output):
 
 
 def check(lines, *options):
-    full, brief = run(lines, *options), run(lines, *options, "--brief")
+    source = planted(ROUNDS_UP)
+    full = run(lines, *options, source=source)
+    brief = run(lines, *options, "--brief", source=source)
     assert full.returncode == brief.returncode == 1, (full.stderr, brief.stderr)
     assert "\n  also " in brief.stdout and "\n  also " not in full.stdout
     for got, wanted in zip(brief.stdout.split("\n"), folded(full.stdout).split("\n"), strict=True):
         assert got == wanted, (got, wanted)
 
 
-Path("live.py").write_text(SOURCE.replace("score //= 2", "score -= entry.score // 2"), "utf-8")
 check(history(entries=100, changes=600), "--top", "2")
 check(history(entries=1_000, changes=5_000), "--compare", "end")
 check([f"add 1 {'𠀀' * 500}", "pick 1", "age", "age", "age"], "--compare", "end")

@@ -1,45 +1,33 @@
 #!/usr/bin/env python3
-"""Runs a copy of the built program with faults planted in its Python module.
+"""Plants faults in the old module, and checks how the built program reports each.
 
-A fake can't show what becomes of a fault on its way through the glue."""
+Some of them end Python's process, which would fail any of Stet's own tests."""
 
-import os
 import re
-import shutil
-import subprocess
-from pathlib import Path
 
-SOURCE = (Path(__file__).parent / "../legacy/autocomplete.py").read_text("utf-8")
-EVERY_CHANGE = "add 1 A\npick 1\nrename 1 B\nalias 1 A\nunalias 1 A\nhide 1\nshow 1\ndelete 1\n"
-HISTORY = EVERY_CHANGE + "add 1 A\nadd 2 B\npick 2\nage\nage\nage\n"
+from helpers import ROUNDS_UP, SOURCE, planted, run
 
-program = Path(shutil.copy(os.environ["PROGRAM"], ".")).resolve()
-foreign = Path(shutil.copytree(f"{os.environ['PROGRAM']}.foreign", f"{program}.foreign"))
-[module] = foreign.glob("*/project/autocomplete.py")
+# This calls each of the module's functions.
+HISTORY = [
+    *["add 1 A", "pick 1", "rename 1 B", "alias 1 A", "unalias 1 A", "hide 1", "show 1"],
+    *["delete 1", "add 1 A", "add 2 B", "pick 2", "age", "age", "age"],
+]
 
 
-def run(*edits, history=HISTORY, scope="end"):
-    """Plays the history, with each pair's first text replaced by its second in the module."""
-    source = SOURCE
-    for right, wrong in edits:
-        assert source.count(right) == 1, right
-        source = source.replace(right, wrong)
-    module.write_text(source, "utf-8")
-    shutil.rmtree(module.parent / "__pycache__", ignore_errors=True)
-    command = [program, "--compare", scope]
-    return subprocess.run(command, input=history, capture_output=True, encoding="utf-8")
+def run_with(*edits, lines=HISTORY, scope="end"):
+    return run(lines, "--compare", scope, source=planted(*edits))
 
 
-assert run().returncode == 0
+assert run_with().returncode == 0
 
-rounded_up = run(("score //= 2", "score -= entry.score // 2"))
+rounded_up = run_with(ROUNDS_UP)
 assert rounded_up.returncode == 1, rounded_up
 assert "!  1.  B [2]          13  B [2]           12\n" in rounded_up.stdout, rounded_up
 
 # These two faults don't show on any prefix of a normalized name.
 for scope in ["changed", "everything", "end"]:
     edit = ("prefix = normalize(typed)", "prefix = typed")
-    unnormalized = run(edit, history="add 1 Résumé", scope=scope)
+    unnormalized = run_with(edit, lines=["add 1 Résumé"], scope=scope)
     assert unnormalized.returncode == 1, unnormalized
     assert unnormalized.stdout.splitlines()[:-1] == [
         'end: "Résumé" differs',
@@ -48,7 +36,7 @@ for scope in ["changed", "everything", "end"]:
     ], unnormalized
 
     edit = ("entry.key.startswith(prefix)", '" " + prefix in " " + entry.key')
-    any_word = run(edit, history="add 1 Annual Report", scope=scope)
+    any_word = run_with(edit, lines=["add 1 Annual Report"], scope=scope)
     assert any_word.returncode == 1, any_word
     assert any_word.stdout.splitlines()[:-1] == [
         'end: "report" differs',
@@ -56,7 +44,7 @@ for scope in ["changed", "everything", "end"]:
         "!  1.  Annual Report [1]      0  (none)           -",
     ], any_word
 
-unstarted = run(("self.entries = {}", "raise ValueError('no index')"))
+unstarted = run_with(("self.entries = {}", "raise ValueError('no index')"))
 assert (unstarted.returncode, unstarted.stdout) == (3, ""), unstarted
 assert 'start: the old module failed: "ValueError: no index"' in unstarted.stderr, unstarted
 
@@ -79,14 +67,14 @@ assert functions
 places = [("import heapq\n", ""), *((heading, f"{indent}    ") for heading, indent in functions)]
 for line, indent in places:
     for failure, shown in FAILURES:
-        stopped = run((line, f"{line}{indent}{failure}\n"))
+        stopped = run_with((line, f"{line}{indent}{failure}\n"))
         assert (stopped.returncode, stopped.stdout) == (3, ""), (line, failure, stopped)
         assert re.search(f"the old module failed: .*{shown}", stopped.stderr), stopped
 
 
 def check_late_fault(*edit, shown):
     """The edit spoils the last lookup, which is of "b". The earlier ones are made to differ."""
-    stopped = run(("self.score = 0", "self.score = 8"), edit)
+    stopped = run_with(("self.score = 0", "self.score = 8"), edit)
     assert re.findall('end: "(.*)" differs', stopped.stdout) == ["", "A", "B", "a"], (edit, stopped)
     assert stopped.returncode == 3 and shown in stopped.stderr, (edit, stopped)
 

@@ -3,10 +3,10 @@
 
 It has to find no differences, and to suggest what a plain model does."""
 
-import os
 import random
-import subprocess
 from types import SimpleNamespace
+
+from helpers import run
 
 SYLLABLES = ["re", "Re", "ré", "port", "a", "an", "ß", "ss", "Я", "会", "1", "'s", " ", "-"]
 VERBS = ["pick"] * 8 + ["rename", "alias", "unalias", "hide", "show", "delete"]
@@ -92,10 +92,9 @@ def suggestions(entries, prefix):
 
 def check(lines, *options, top=5):
     lines = list(lines)
-    command = [os.environ["PROGRAM"], *options]
-    run = subprocess.run(command, input="\n".join(lines), capture_output=True, encoding="utf-8")
-    assert run.returncode == 0, run.stdout[-2000:] + run.stderr
-    *printed, summary = run.stdout.splitlines()
+    played = run(lines, *options)
+    assert played.returncode == 0, played.stdout[-2000:] + played.stderr
+    *printed, summary = played.stdout.splitlines()
     expected, names = model(lines, top)
     for got, wanted in zip(printed, expected, strict=True):
         assert got.split() == wanted.split(), (got, wanted)  # The model doesn't line up columns.

@@ -3,35 +3,23 @@
 
 The waits are real, since Python doesn't see a test's clock. So the runs go side by side."""
 
-import os
 import subprocess
-import tempfile
 import time
 from concurrent.futures import ThreadPoolExecutor
-from pathlib import Path
 
-SOURCE = (Path(__file__).parent / "../legacy/autocomplete.py").read_text("utf-8")
+from helpers import ROUNDS_UP, command, planted
+
 PAUSE_SECONDS = 15
 RENT = ["add 1 Rent", "pick 1", "age", "age", "age"]
 # This prints more than a pipe holds, before the pick.
 TALKATIVE = [RENT[0], *["type"] * 4_000, *RENT[1:]]
 
 
-def planted(*edits, start=""):
-    source = SOURCE
-    for right, wrong in edits:
-        assert source.count(right) == 1, right
-        source = source.replace(right, wrong)
-    return start + source
-
-
-def run(source, lines, options, pause=None):
+def run_with_pause(source, lines, options, pause=None):
     """The pause comes after that many lines, or if it's "output", before any of that is read."""
-    with tempfile.NamedTemporaryFile("w", encoding="utf-8", dir=".") as module:
-        print(source, file=module, flush=True)
-        command = [os.environ["PROGRAM"], "--module", module.name, *options]
+    with command(options, source) as words:
         pipes = dict.fromkeys(["stdin", "stdout", "stderr"], subprocess.PIPE)
-        with subprocess.Popen(command, **pipes, encoding="utf-8") as process:
+        with subprocess.Popen(words, **pipes, encoding="utf-8") as process:
             sent = len(lines) if pause in (None, "output") else pause
             process.stdin.write("".join(f"{line}\n" for line in lines[:sent]))
             process.stdin.flush()
@@ -42,26 +30,26 @@ def run(source, lines, options, pause=None):
 
 
 def check(source, lines, options, pause, code, ending):
-    usual = run(source, lines, options)
+    usual = run_with_pause(source, lines, options)
     assert usual[0] == code and usual[1].endswith(f"{ending}\n"), usual
-    paused = run(source, lines, options, pause)
+    paused = run_with_pause(source, lines, options, pause)
     assert paused == usual, (options, pause, paused[0], paused[1][-200:], paused[2][-200:])
 
 
 ROUNDS_UP_BY_CONTEXT = planted(
+    ("import heapq", "import heapq\nfrom decimal import *\ngetcontext().rounding = ROUND_UP"),
     ("score //= 2", "score = int((Decimal(entry.score) / 2).to_integral_value())"),
-    start="from decimal import *\ngetcontext().rounding = ROUND_UP\n",
 )
 RECORDS_PICKS = planted(
+    ("import heapq", "import heapq, sqlite3"),
     ("self.entries = {}", "self.entries = {}; self.db = sqlite3.connect(':memory:')"),
     ("+= PICK_POINTS", "+= PICK_POINTS; self.db.execute('select ?', (id,))"),
-    start="import sqlite3\n",
 )
 
-# Each call of this module fails unless it finds all that the last one left, on the same thread of
-# the same process. It prints too, but only a little, since Stet passes on at most 1,000 lines of
-# that in a second.
-WATCHFUL = SOURCE + """
+# With this at its end, each call of a module fails unless it finds all that the last one left, on
+# the same thread of the same process. It prints too, but only a little, since Stet passes on at
+# most 1,000 lines of that in a second.
+WATCH = """
 import contextvars, os, threading
 def home(): return os.getpid(), threading.get_native_id()
 HOME, LOCAL, CONTEXT, calls = home(), threading.local(), contextvars.ContextVar("calls"), 0
@@ -88,10 +76,10 @@ cases = [
 ]
 
 # Wherever a run waits, and however it then ends, it does just what it would have done.
+correct, rounding_up = planted() + WATCH, planted(ROUNDS_UP) + WATCH
 for lines, pause in [*((RENT, at) for at in range(len(RENT) + 1)), (TALKATIVE, "output")]:
-    rounding_up = WATCHFUL.replace("score //= 2", "score = (entry.score + 1) // 2")
     cases += [
-        (WATCHFUL, lines, [], pause, 0, "no differences"),
+        (correct, lines, [], pause, 0, "no differences"),
         (rounding_up, lines, ["--brief"], pause, 1, "11 differences"),
         (rounding_up, lines, ["--shrink"], pause, 1, f"# first seen at line {len(lines)}"),
     ]

@@ -1,12 +1,10 @@
 #!/usr/bin/env python3
 """Cuts long histories down with the built program, and checks what it prints by real new runs."""
 
-import os
 import random
-import subprocess
-from pathlib import Path
 
-SOURCE = (Path(__file__).parent / "../legacy/autocomplete.py").read_text("utf-8")
+from helpers import ROUNDS_UP, planted, run
+
 WORDS = "Annual Budget Café Draft Invoice Notes Plan Rent Report Résumé Review Tax".split()
 VERBS = ["pick"] * 8 + ["rename", "alias", "unalias", "hide", "show", "delete", "age", "type"]
 
@@ -33,23 +31,9 @@ def history(entries, changes):
             yield f"add {id} {name()}"
 
 
-def plant(*edits):
-    source = SOURCE
-    for right, wrong in edits:
-        assert source.count(right) == 1, right
-        source = source.replace(right, wrong)
-    Path("live.py").write_text(source, "utf-8")
-
-
-def run(lines, *options):
-    command = [os.environ["PROGRAM"], "--module", "live.py", *options]
-    text = "\n".join(lines)
-    return subprocess.run(command, input=text, capture_output=True, encoding="utf-8", timeout=120)
-
-
-def last_report(lines):
+def last_report(source, lines):
     """Returns the last line's report in a new run, if that differs there."""
-    printed = run(lines, "--compare", "end").stdout.splitlines()
+    printed = run(lines, "--compare", "end", source=source).stdout.splitlines()
     heading = f'line {len(lines)}: "{lines[-1][5:]}" differs'
     if heading not in printed:
         return None
@@ -57,38 +41,40 @@ def last_report(lines):
     return [heading, *rest[: next(at for at, row in enumerate(rest) if row[0] not in " !")]]
 
 
-def check(lines, scope):
-    shrunk = run(lines, "--shrink", "--compare", scope)
+def check(source, lines, scope):
+    shrunk = run(lines, "--shrink", "--compare", scope, source=source)
     assert shrunk.returncode == 1, shrunk
     *kept, typed = [line for line in shrunk.stdout.splitlines() if not line.startswith("# ")]
     *report, place = [line[2:] for line in shrunk.stdout.splitlines() if line.startswith("# ")]
     remaining = iter(lines)
     assert all(line in remaining for line in kept), shrunk
-    assert last_report([*kept, typed]) == report and place.startswith("first seen at "), shrunk
+    assert last_report(source, [*kept, typed]) == report, shrunk
+    assert place.startswith("first seen at "), shrunk
 
     # Entries are left to src/shrink.tests.
     for at in range(len(kept)):
         for width in [1, 2]:
-            assert not last_report([*kept[:at], *kept[at + width :], typed]), (at, width, shrunk)
+            shorter = [*kept[:at], *kept[at + width :], typed]
+            assert not last_report(source, shorter), (at, width, shrunk)
     return shrunk.stdout
 
 
-ROUNDS_UP = ("score //= 2", "score = (entry.score + 1) // 2")
 KEEPS_OLD_NAME = ("entry.key = normalize(name)", "entry.aliases.add(normalize(name))")
 PICK_SHOWS = ("+= PICK_POINTS", "+= PICK_POINTS; self.show(id)")
 
 long_history = list(history(entries=200, changes=2_000))
 for fault in [ROUNDS_UP, KEEPS_OLD_NAME, PICK_SHOWS]:
-    plant(fault)
-    assert check(long_history, "changed") == check(long_history, "changed")
+    source = planted(fault)
+    assert check(source, long_history, "changed") == check(source, long_history, "changed")
 
     # With no `type` line, the whole history is played before anything differs.
     events = [line for line in long_history if not line.startswith("type")]
-    assert check(events, "end").endswith("# first seen at end\n")
+    assert check(source, events, "end").endswith("# first seen at end\n")
 
 # This module ends Python's process, but only in a trial that has lost the pick.
-plant(ROUNDS_UP, ("entry.score = (", "entry.score or __import__('os')._exit(1); entry.score = ("))
-assert check(["add 1 A", "pick 1", "show 1", "age", "age", "age"], "changed").startswith(
+ENDS_AT_ZERO = ("entry.score = (", "entry.score or __import__('os')._exit(1); entry.score = (")
+source = planted(ROUNDS_UP, ENDS_AT_ZERO)
+assert check(source, ["add 1 A", "pick 1", "show 1", "age", "age", "age"], "changed").startswith(
     "add 1 A\npick 1\nage\nage\nage\ntype\n"
 )
 
@@ -110,9 +96,9 @@ CHANGES = [
 ]
 needed = ["add 1 Rent", "add 2 Bus", "hide 2", "pick 1", "age", "age", "age"]
 for change, is_changed in CHANGES:
-    plant(
+    source = planted(
         ("import heapq", "import collections.abc, csv, decimal, gc, heapq, os, threading"),
         ("hidden = True", f"hidden = True; {change}"),
         ("score //= 2", f"score = (entry.score + ({is_changed})) // 2"),
     )
-    assert check(needed, "changed").startswith("\n".join([*needed, "type\n"])), change
+    assert check(source, needed, "changed").startswith("\n".join([*needed, "type\n"])), change
