@@ -1,0 +1,5 @@
+add 1 Rent
+pick 1
+age
+age
+age
