@@ -10,6 +10,14 @@ import ./relay
 import ./scanner { Python }
 import ./verdict { check_history, show_cause }
 
+// Python only gets requests by the old module's four calls, which the other claims are about.
+claim never uses relay.ask_relay except [
+  OldModule.new,
+  OldModule.normalize,
+  OldModule.apply,
+  OldModule.suggest,
+]
+
 // Each module that's loaded, for the run or for a trial, is the first in its Python process.
 claim before OldModule.new(_) inside relay.with_process { OldModule.new never called }
 
